@@ -1,0 +1,35 @@
+// What the driver needs from a board. simulator.stet provides it, and so would a real feeder.
+
+pub module
+
+import ./driver/decoder
+
+// The bank has six capacitors, each twice the size of the last, and one bit switches in each.
+pub type Setting = Int where 0 <= it < 64
+
+// The antenna's voltage, from a 10-bit converter. It's highest when the antenna is in tune.
+pub type Level = Int where 0 <= it < 1024
+
+pub const probe_time = 200us
+
+// A read gives the tag time to power up, and then captures two frames.
+pub const capture_time: Duration = decoder.capture_micros * 1us
+pub const read_time: Duration = 2ms + capture_time
+pub const max_edges = decoder.max_edges
+
+pub port Antenna {
+  // Switches the capacitors, which would ruin a read that was running.
+  tune(setting: Setting)
+
+  // Turns the field on for `probe_time`, and returns once it's off again.
+  probe() -> Level
+
+  // Turns the field on, and returns at once. The board turns it off after `read_time`, so that a
+  // stalled program can't leave it on.
+  start_read()
+
+  // Ends the read, and returns how many edges it put in `edges`. Each is a time at which the
+  // receiver's output flipped, in microseconds from the start of the capture.
+  finish_read(edit edges: [u16; max_edges]) -> Size
+    guarded claim result <= max_edges
+}
