@@ -1,0 +1,108 @@
+// Decides when the antenna is on. Nothing else in the driver uses it.
+//
+// The work goes in rounds. Each begins with a brief probe, and while nothing moves, that's all.
+// If there's a reason to read, the round goes on to retune, and only then starts one read.
+
+must not panic
+
+import ../hardware { Antenna, Level, Setting, max_edges, probe_time, read_time }
+import ../tag { Identity }
+import ./decoder
+import ./tuner
+
+pub const round_time = 250ms
+
+// The probes come before the read, and the caller's clock doesn't show the time that they took.
+const time_to_finish: Duration = (1 + tuner.max_probes) * probe_time + read_time
+
+// A probe that differs from the baseline by more than this isn't just noise.
+const probe_noise = 5
+const reads_after_movement = 8
+
+// A probe can't see an animal that keeps still, so there's a read now and then in any case. They
+// come more often for a while after a tag was heard, to find out how long its visit lasts.
+const idle_check_time = 30s
+const visit_check_time = 2s
+const visit_check_span = 10s
+
+// `at` is when the read's round began, and `cat` is none unless the read was valid.
+pub data Read { at: Duration, cat: Identity? }
+
+pub type Reader {
+  pub readonly is_reading: Bool = false,
+  pub readonly next_round: Duration = 0s,
+  setting: Setting = 0,
+
+  // The level after the last tuning. It doesn't follow later probes, or a cat could creep up.
+  baseline: Level = 0,
+  reads_owed: Int = 0,
+  last_read: Duration = 0s,
+  last_heard: Duration? = none,
+}
+
+pub fn Reader.new() -> Reader {
+  claim not result.is_reading
+
+  // A cat may be there already, and there's no baseline to show it.
+  Reader { reads_owed: reads_after_movement }
+}
+
+// When `step` next has something to do.
+pub fn Reader.wake_time(self) -> Duration {
+  if @is_reading { @last_read + time_to_finish } else { @next_round }
+}
+
+// Does whatever is due, and returns the read that it finished, if any. With `must_read`, a round
+// reads even if nothing has moved.
+pub fn Reader.step(edit self, now: Duration, must_read: Bool) -> Read? {
+  // Tuning never runs during a read, and nor does a probe or a second read.
+  claim before Antenna.tune(_) { not old @is_reading and Antenna.start_read never called }
+  claim before Antenna.probe() { not old @is_reading and Antenna.start_read never called }
+  claim before Antenna.start_read() { not old @is_reading and Antenna.start_read never called }
+  claim @is_reading
+    == (Antenna.start_read called or (old @is_reading and Antenna.finish_read never called))
+
+  // Rounds are at least 250 ms apart, and each has at most 14 probes and one read.
+  claim before Antenna.probe() { now >= old @next_round }
+  claim before Antenna.start_read() { now >= old @next_round }
+  claim Antenna.probe.calls.size <= 14
+  claim @next_round
+    == if not old @is_reading and now >= old @next_round { now + 250ms } else { old @next_round }
+
+  // Each result is a capture of its own, and is what the decoder made of it.
+  claim before Antenna.finish_read(_) { old @is_reading and Antenna.finish_read never called }
+  claim (result is not none) == Antenna.finish_read called
+  claim if result is some(read) { last decoder.decode returned cat and cat == read.cat }
+
+  if now < @wake_time() { return none }
+  if @is_reading { return @finish_read() }
+  @run_round(now, must_read)
+  none
+}
+
+fn Reader.run_round(edit self, now: Duration, must_read: Bool) {
+  @next_round = now + round_time
+  if (Antenna.probe() - @baseline).abs() > probe_noise { @reads_owed = reads_after_movement }
+  if not (must_read or @reads_owed > 0 or @is_check_due(now)) { return }
+
+  peak = tuner.retune(@setting)
+  (@setting, @baseline) = (peak.setting, peak.level)
+  if @reads_owed > 0 { @reads_owed -= 1 }
+  @last_read = now
+  @is_reading = true
+  Antenna.start_read()
+}
+
+fn Reader.is_check_due(self, now: Duration) -> Bool {
+  is_visited = @last_heard is some(heard) and now - heard <= visit_check_span
+  now - @last_read >= if is_visited { visit_check_time } else { idle_check_time }
+}
+
+fn Reader.finish_read(edit self) -> Read {
+  var edges = [u16(0); max_edges]
+  count = Antenna.finish_read(edit edges)
+  @is_reading = false
+  cat = decoder.decode(edges[..count])
+  if cat is not none { @last_heard = @last_read }
+  Read { at: @last_read, cat }
+}
