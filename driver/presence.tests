@@ -1,0 +1,63 @@
+const miso = Identity { number: 0x0ca7_f00d }
+const tofu = Identity { number: 0x70f0_0001 }
+
+// This is one bit away from Miso's, and isn't allowed.
+const bandit = Identity { number: 0x0ca7_f00c }
+
+// Each letter is a read: a cat's initial, or a dot for nobody. Each letter of the result is what
+// that read asked for: o to open, c to close, or a dot to stay.
+fn demands(reads: Str, gap: Duration = 250ms) -> Text {
+  var presence = Presence([miso, tofu]), letters = ""
+  for index, letter in reads.bytes {
+    cat: Identity? = match letter {
+      'm' => miso
+      't' => tofu
+      'b' => bandit
+      else => none
+    }
+
+    demand = presence.record(Read { at: gap * index, cat }, gap * index)
+    letters.add(match demand {
+      :open => "o"
+      :close => "c"
+      :stay => "."
+    })
+  }
+
+  letters
+}
+
+test "it takes two reads of the same allowed cat to open" {
+  expect demands("mmm") == ".oo"
+  expect demands("m..m") == "...o"
+  expect demands("mb") == ".."
+  expect demands("mt") == ".."
+  expect demands("bbbb") == "...."
+  expect demands("mbb") == "..."
+}
+
+test "two allowed cats that take turns don't lock each other out" {
+  expect demands("mtmt") == "..oo"
+}
+
+test "reads that are far apart don't add up" {
+  expect demands("mm", gap: 3s) == ".o"
+  expect demands("mm", gap: 3001ms) == ".."
+}
+
+test "it takes twelve reads without an allowed cat to close" {
+  expect demands("mm.............") == ".o...........cc"
+  expect demands("mmbbbbbbbbbbbbb") == ".o...........cc"
+  expect demands("............") == "...........c"
+}
+
+test "a single read of an allowed cat starts that count again" {
+  expect demands("mm...........t............") == ".o.......................c"
+}
+
+test "a read that was collected long after it ran moves nothing" {
+  var presence = Presence([miso])
+  cat: Identity? = each(some(miso), none)
+  for _ in 0..reads_kept { _ = presence.record(Read { at: 0s, cat }, 0s) }
+  expect presence.record(Read { at: 1s, cat }, 1h) == :stay
+}
