@@ -33,3 +33,21 @@ pub port Antenna {
   finish_read(edit edges: [u16; max_edges]) -> Size
     guarded claim result <= max_edges
 }
+
+pub type Motion = stopped | opening | closing
+
+// A switch at each end of the lid's travel gives its position.
+pub type Position = shut | ajar | open
+
+// The board works out `load_grams`, the force against the lid, from the motor's current.
+pub data Feedback { position: Position, load_grams: u16 }
+
+// A lid that moves freely has to stay under this load as it closes, and finish in this time.
+pub const max_load_grams = 150
+pub const max_travel_time = 2s
+
+// The motor has to be stopped when the driver starts.
+pub port Motor {
+  drive(motion: Motion)
+  sense() -> Feedback
+}

@@ -4,9 +4,17 @@
 pub module
 
 import random
-import ./hardware { Antenna, Level, Setting, max_edges, probe_time, read_time }
+import ./hardware {
+  Antenna, Feedback, Level, Motion, Motor, Setting, max_edges, probe_time, read_time,
+}
+import ./simulation/hinge
 import ./simulation/receiver { Signal }
 import ./tag { Identity }
+
+pub type Percent = hinge.Percent
+
+pub type Hinge = hinge.Hinge
+pub type Obstacle = hinge.Obstacle
 
 // How many settings away from the top the antenna's power has halved.
 const resonance_width = 3.0
@@ -31,6 +39,7 @@ pub data Cat { tag: Identity?, distance_mm: Size = 60 }
 pub type Board {
   pub bowl: Bowl = plastic_bowl,
   pub cats: List<Cat> = [],
+  pub lid: Hinge = Hinge.new(),
   pub readonly now: Duration = 0s,
   pub readonly setting: Setting = 0,
 
@@ -44,7 +53,16 @@ pub type Board {
 pub fn Board.new(seed: Int = 0) -> Board { Board { rng: random.new(seed) } }
 
 // Lets time pass. A time that has already passed changes nothing.
-pub fn Board.wait_until(edit self, time: Duration) { @now = max(@now, time) }
+pub fn Board.wait_until(edit self, time: Duration) {
+  if time <= @now { return }
+  @lid.advance(time - @now)
+  @now = time
+}
+
+pub Board is Motor {
+  fn drive(edit self, motion: Motion) { @lid.drive(motion) }
+  fn sense(self) -> Feedback { @lid.feedback() }
+}
 
 pub Board is Antenna {
   fn tune(edit self, setting: Setting) {

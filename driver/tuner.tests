@@ -1,4 +1,3 @@
-import arrays
 import random
 import ../hardware { max_edges }
 

@@ -1,0 +1,104 @@
+// Works the lid's motor. Nothing else in the driver uses it.
+
+must not panic
+
+import ../hardware { Feedback, Motion, Motor, Position, max_load_grams, max_travel_time }
+import ./presence { Demand }
+
+// How often a moving lid is checked for resistance.
+const watch_time = 10ms
+
+// After resistance, the lid waits this long before it tries again.
+const retry_time = 3s
+
+// The load that reversed the lid takes a moment to fall. Stopping for it would leave the lid
+// pressed on whatever it had met, so it's ignored at the start of opening, but never in closing.
+const release_time = 100ms
+
+pub type Lid {
+  pub readonly motion: Motion = :stopped,
+  pub readonly position: Position = :shut,
+  pub readonly last_blocked: Duration? = none,
+
+  // When the motion last changed.
+  pub readonly since: Duration = 0s,
+}
+
+pub fn Lid.new() -> Lid {
+  claim result.motion == :stopped
+
+  Lid {}
+}
+
+// When `step` has to be called again, if the lid is moving.
+pub fn Lid.wake_time(self, now: Duration) -> Duration? {
+  if @motion == :stopped { none } else { now + watch_time }
+}
+
+pub fn Lid.step(edit self, now: Duration, demand: Demand) {
+  // The motor is told of each change of motion, and of nothing else.
+  claim before Motor.drive(_) { Motor.drive never called }
+  claim if @motion == old @motion { Motor.drive never called } else { Motor.drive(@motion) called }
+  claim before Motor.drive(motion) {
+    match motion {
+      :opening => demand == :open or (old self).is_closing_on_something(now)
+      :closing => demand == :close
+      :stopped => true
+    }
+  }
+
+  claim Motor.sense.calls.size == 1
+  claim if (old self).is_closing_on_something(now) { @motion == :opening }
+
+  // Unless it was blocked just now, a resting lid does what it's asked.
+  claim if old @motion == :stopped and not (old @last_blocked is some(time) and now - time < 3s) {
+    (demand != :open or @position == :open or @motion == :opening)
+      and (demand != :close or @position == :shut or @motion == :closing)
+  }
+
+  feedback = Motor.sense()
+  @position = feedback.position
+  is_blocked = @meets_resistance(feedback, now)
+  if is_blocked { @last_blocked = now }
+
+  motion: Motion = match @motion {
+    :closing if is_blocked or demand == :open => :opening
+    :closing => if @position == :shut { :stopped } else { :closing }
+
+    // Reversing here could close the lid on the cat that it's opening for.
+    :opening => if is_blocked or @position == :open { :stopped } else { :opening }
+    :stopped => @motion_from_rest(now, demand)
+  }
+
+  if motion != @motion {
+    Motor.drive(motion)
+    (@motion, @since) = (motion, now)
+  }
+}
+
+// A lid that's late has met something too, even if a slipping clutch keeps the load low.
+fn Lid.meets_resistance(self, feedback: Feedback, now: Duration) -> Bool {
+  is_straining = feedback.load_grams > max_load_grams or now - @since > max_travel_time
+  match @motion {
+    :stopped => false
+    :opening => is_straining and feedback.position != :open and now - @since >= release_time
+    :closing => is_straining and feedback.position != :shut
+  }
+}
+
+fn Lid.motion_from_rest(self, now: Duration, demand: Demand) -> Motion {
+  if @last_blocked is some(time) and now - time < retry_time { return :stopped }
+  match demand {
+    :open if @position != :open => :opening
+    :close if @position != :shut => :closing
+    else => :stopped
+  }
+}
+
+// Whether a closing lid was just sensed to be short of shut, and either loaded or late.
+pub spec fn Lid.is_closing_on_something(self, now: Duration) -> Bool {
+  @motion == :closing
+    and last Motor.sense returned feedback
+    and feedback.position != :shut
+    and (feedback.load_grams > 150 or now - @since > 2s)
+}

@@ -1,0 +1,67 @@
+import ../simulator { Board, Obstacle }
+
+type Bench { lid: Lid = Lid.new(), board: Board = Board.new() }
+
+// Makes the same demand at every step, for a while.
+fn Bench.run(edit self, span: Duration, demand: Demand = :stay) {
+  for _ in 0..span / watch_time {
+    now = @board.now
+    with Motor = edit @board { @lid.step(now, demand) }
+    @board.wait_until(now + watch_time)
+  }
+}
+
+fn Bench.rests_at(self, percent_open: Int) -> Bool {
+  @board.lid.motion == :stopped and @board.lid.percent_open() == percent_open
+}
+
+fn open_bench() -> Bench {
+  var bench = Bench {}
+  bench.run(2s, :open)
+  bench
+}
+
+test "the lid opens and closes, and its motor stops at each end" {
+  var bench = open_bench()
+  expect bench.rests_at(100)
+  bench.run(2s, :close)
+  expect bench.rests_at(0) and bench.lid.last_blocked is none
+}
+
+test "a closing lid backs all the way off an obstacle, and tries again later" {
+  var bench = open_bench()
+  bench.board.lid.under = Obstacle { percent_open: each(1, 50, 99, 100) }
+  bench.run(2500ms, :close)
+  expect bench.rests_at(100) and bench.board.lid.longest_push <= watch_time
+
+  bench.board.lid.under = none
+  bench.run(3s, :close)
+  expect bench.rests_at(0)
+}
+
+test "a lid that's held back too gently to feel reverses when it's late" {
+  var bench = open_bench()
+  bench.board.lid.under = Obstacle { percent_open: 50, load_grams: 100 }
+  bench.run(3s, :close)
+  expect bench.rests_at(100)
+}
+
+test "a cat that comes back reopens a closing lid" {
+  var bench = open_bench()
+  bench.run(500ms, :close)
+  bench.run(watch_time, :open)
+  bench.run(1s)
+  expect bench.rests_at(100)
+}
+
+test "a lid that can't open stops and tries again, but doesn't close until it's asked to" {
+  var bench = Bench {}
+  bench.board.lid.on_top = Obstacle { percent_open: 30 }
+  bench.run(10s, :open)
+  expect bench.rests_at(30) and bench.board.lid.longest_push <= release_time
+
+  bench.board.lid.on_top = none
+  (demand, percent_open) = each((Demand.open, 100), (Demand.close, 0))
+  bench.run(5s, demand)
+  expect bench.rests_at(percent_open)
+}
