@@ -4,6 +4,7 @@
 pub module
 
 import random
+import ./feeder { Feeder }
 import ./hardware {
   Antenna, Feedback, Level, Motion, Motor, Setting, max_edges, probe_time, read_time,
 }
@@ -57,6 +58,16 @@ pub fn Board.wait_until(edit self, time: Duration) {
   if time <= @now { return }
   @lid.advance(time - @now)
   @now = time
+}
+
+// Runs the driver on this board for a while.
+pub fn Board.run(edit self, edit feeder: Feeder, span: Duration) {
+  end = @now + span
+  while @now < end {
+    now = @now
+    wake_time = with Antenna, Motor = edit self { feeder.step(now) }
+    @wait_until(min(wake_time, end))
+  }
 }
 
 pub Board is Motor {

@@ -1,6 +1,6 @@
 // Works the lid's motor. Nothing else in the driver uses it.
 
-must not panic
+must only panic explicitly
 
 import ../hardware { Feedback, Motion, Motor, Position, max_load_grams, max_travel_time }
 import ./presence { Demand }

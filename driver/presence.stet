@@ -1,6 +1,6 @@
 // Works out from the latest reads whether an allowed cat has come, or has gone.
 
-must not panic
+must only panic explicitly
 
 import ../tag { Identity }
 import ./reader { Read }

@@ -3,7 +3,7 @@
 // The work goes in rounds. Each begins with a brief probe, and while nothing moves, that's all.
 // If there's a reason to read, the round goes on to retune, and only then starts one read.
 
-must not panic
+must only panic explicitly
 
 import ../hardware { Antenna, Level, Setting, max_edges, probe_time, read_time }
 import ../tag { Identity }

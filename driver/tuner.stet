@@ -1,6 +1,6 @@
 // Finds the capacitors that bring the antenna back into tune, after metal or a body has moved it.
 
-must not panic
+must only panic explicitly
 
 import ../hardware { Antenna, Level, Setting }
 

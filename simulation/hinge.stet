@@ -2,13 +2,15 @@
 
 import ../hardware { Feedback, Motion, Position }
 
-// The lid takes a second to travel, so its place is counted in microseconds of travel from shut.
-const full_travel = 1_000_000
+// The lid's place is counted in microseconds of travel from shut. The total isn't a round second,
+// so that obstacles are met between the driver's steps, and not just as it looks.
+const full_travel = 970_000
 const free_load_grams: u16 = 40
 
 // The current is filtered, so a high load still shows for this long after it has ended.
 const load_lag = 30ms
 
+type Place = Int where 0 <= it <= full_travel
 pub type Percent = Int where 0 <= it <= 100
 
 // Something that the lid can't pass, such as a head under it or a paw on top. A low load stands
@@ -22,7 +24,7 @@ pub type Hinge {
 
   // The longest that the motor has pushed on an obstacle without a break.
   pub readonly longest_push: Duration = 0s,
-  place: Int = 0,
+  place: Place = 0,
   push: Duration = 0s,
   held_load_grams: u16 = 0,
   held_for: Duration = 0s,
@@ -75,4 +77,4 @@ pub fn Hinge.advance(edit self, span: Duration) {
   @place += min(span.micros(), (end - @place).abs()) * direction
 }
 
-fn place_at(percent_open: Percent) -> Int { percent_open * full_travel / 100 }
+fn place_at(percent_open: Percent) -> Place { percent_open * full_travel / 100 }

@@ -1,0 +1,111 @@
+import ./simulator { Board, Cat, Obstacle, plastic_bowl, steel_bowl }
+
+const miso = Identity { number: 0x0ca7_f00d }
+
+// This is one bit away from Miso's, and isn't allowed.
+const bandit = Identity { number: 0x0ca7_f00c }
+
+type Kitchen { feeder: Feeder = Feeder.new([miso]), board: Board = Board.new() }
+
+fn Kitchen.run(edit self, span: Duration, take cats: List<Cat> = []) {
+  @board.cats = cats
+  @board.run(edit @feeder, span)
+}
+
+// Runs for a while, and checks throughout that the lid rests at this place.
+fn Kitchen.expect_lid_stays(edit self, percent_open: Int, span: Duration, cats: [Cat] = []) {
+  for _ in 0..span / 100ms {
+    @run(100ms, copy cats)
+    expect @board.lid.percent_open() == percent_open and @board.lid.motion == :stopped
+  }
+}
+
+fn kitchen_with_open_lid() -> Kitchen {
+  var kitchen = Kitchen {}
+  kitchen.run(2s, [Cat { tag: miso }])
+  expect kitchen.board.lid.position() == :open
+  kitchen
+}
+
+test "the lid opens for Miso, stays open while she eats, and shuts after her" {
+  var kitchen = Kitchen {}
+  kitchen.board.bowl = each(plastic_bowl, steel_bowl)
+  kitchen.expect_lid_stays(0, 10s)
+  kitchen.run(1500ms, [Cat { tag: miso }])
+  kitchen.expect_lid_stays(100, 1m, [Cat { tag: miso }])
+  kitchen.expect_lid_stays(100, 2500ms)
+  kitchen.run(1700ms)
+  kitchen.expect_lid_stays(0, 10s)
+}
+
+test "the lid stays shut for another cat, at any distance, and for one with no tag" {
+  var kitchen = Kitchen {}
+  worn: Identity? = each(some(bandit), none)
+  for distance_mm in 0..250 by 10 {
+    kitchen.expect_lid_stays(0, 2s, [Cat { tag: worn, distance_mm }])
+  }
+}
+
+test "with no allowed cats, the lid stays shut" {
+  var kitchen = Kitchen { feeder: Feeder.new([]) }
+  kitchen.expect_lid_stays(0, 5s, [Cat { tag: miso }])
+}
+
+test "one read of Miso as she runs past isn't enough" {
+  var kitchen = Kitchen {}
+  kitchen.expect_lid_stays(0, 200ms, [Cat { tag: miso }])
+  expect kitchen.feeder.presence.hears_allowed_cat()
+  kitchen.expect_lid_stays(0, 10s, [Cat { tag: bandit }])
+}
+
+test "a weak tag still opens the lid, and keeps it open" {
+  var kitchen = Kitchen {}
+  kitchen.run(4s, [Cat { tag: miso, distance_mm: 150 }])
+  kitchen.expect_lid_stays(100, 1m, [Cat { tag: miso, distance_mm: 150 }])
+}
+
+test "a change of bowl in the middle of a meal doesn't close the lid" {
+  var kitchen = kitchen_with_open_lid()
+  kitchen.board.bowl = steel_bowl
+  kitchen.expect_lid_stays(100, 10s, [Cat { tag: miso }])
+}
+
+test "the lid stays open with Bandit waiting behind Miso, and shuts on him when she goes" {
+  var kitchen = kitchen_with_open_lid()
+  kitchen.expect_lid_stays(100, 10s, [Cat { tag: miso }, Cat { tag: bandit, distance_mm: 110 }])
+  kitchen.run(4200ms, [Cat { tag: bandit }])
+  kitchen.expect_lid_stays(0, 10s, [Cat { tag: bandit }])
+}
+
+test "the lid backs off Bandit's head each time, and shuts once he's out" {
+  var kitchen = kitchen_with_open_lid()
+  kitchen.board.lid.under = Obstacle { percent_open: 40 }
+  kitchen.run(30s, [Cat { tag: bandit }])
+  expect 0s < kitchen.board.lid.longest_push <= 13ms
+  expect kitchen.feeder.last_blocked() is some(time) and kitchen.board.now - time < 5s
+
+  kitchen.board.lid.under = none
+  kitchen.run(5s, [Cat { tag: bandit }])
+  kitchen.expect_lid_stays(0, 5s)
+}
+
+test "a lid that's pried open, or is open at the start, is shut" {
+  var kitchen = Kitchen {}
+  kitchen.run(each(0s, 1m))
+  kitchen.board.lid.force_to(each(5, 100))
+  kitchen.run(4500ms)
+  kitchen.expect_lid_stays(0, 5s)
+}
+
+test "a restart in the middle of a meal doesn't close the lid on Miso" {
+  var kitchen = kitchen_with_open_lid()
+  kitchen.feeder = Feeder.new([miso])
+  kitchen.expect_lid_stays(100, 10s, [Cat { tag: miso }])
+}
+
+test "nor does a program that stalls for an hour, even during a read" {
+  var kitchen = kitchen_with_open_lid()
+  kitchen.run(each(10ms, 100ms), [Cat { tag: miso }])
+  kitchen.board.wait_until(1h)
+  kitchen.expect_lid_stays(100, 10s, [Cat { tag: miso }])
+}
