@@ -7,23 +7,38 @@ pub module
 // The driver has no panics of its own, but a board may, as the simulator does.
 must only panic explicitly
 
+import ./driver/decoder
 import ./driver/lid { Lid }
 import ./driver/presence { Demand, Presence }
 import ./driver/reader { Reader }
-import ./driver/decoder
+import ./driver/visits { VisitLog }
 import ./hardware { Antenna, Motor }
 import ./tag
 
 pub type Identity = tag.Identity
+pub type Visit = visits.Visit
+pub type Capacity = visits.Capacity
 
-pub type Feeder { reader: Reader, presence: Presence, lid: Lid, last_step: Duration = 0s }
+pub type Feeder {
+  reader: Reader,
+  presence: Presence,
+  lid: Lid,
+  log: VisitLog,
+  last_step: Duration = 0s,
+}
 
-// The lid opens for any of the `allowed` cats, and for no others.
-pub fn Feeder.new(take allowed: List<Identity>) -> Feeder {
+// The lid opens for any of the `allowed` cats, and for no others. Only the latest `max_visits`
+// visits are kept.
+pub fn Feeder.new(take allowed: List<Identity>, max_visits: Capacity = 256) -> Feeder {
   claim result.presence.allowed == old allowed
   claim every slot in result.presence.recent { slot is none }
 
-  Feeder { reader: Reader.new(), presence: Presence.new(allowed), lid: Lid.new() }
+  Feeder {
+    reader: Reader.new(),
+    presence: Presence.new(allowed),
+    lid: Lid.new(),
+    log: VisitLog.new(max_visits),
+  }
 }
 
 // Does whatever is due, and returns the time at which to call it again. `now` is the time since
@@ -63,16 +78,25 @@ pub fn Feeder.step(edit self, now: Duration) -> Duration uses hardware.Antenna, 
 
   // A lid that isn't shut needs reads before it can close, even if it was pried open.
   must_read = @lid.position != :shut or @presence.hears_allowed_cat()
-  demand: Demand = if @reader.step(now, must_read) is some(read) {
-    @presence.record(read, now)
-  } else {
-    :stay
+  var demand: Demand = :stay
+  if @reader.step(now, must_read) is some(read) {
+    demand = @presence.record(read, now)
+    if @presence.confirmed_cat(now) is some(cat) {
+      @log.record(cat, @presence.allowed.has(cat), read.at, @lid.position != :shut)
+    }
   }
 
   @lid.step(now, demand)
   wake_time = @reader.wake_time()
   min(wake_time, @lid.wake_time(now) else wake_time)
 }
+
+// Every cat that was read twice, allowed or not, in order of arrival. A visit that's still going
+// on is included.
+pub fn Feeder.visits(self) -> [Visit] { @log.visits }
+
+// How many older visits have been dropped to make room.
+pub fn Feeder.dropped_visits(self) -> Size { @log.dropped }
 
 // When the lid last met resistance, so that the owner can be told of one that keeps jamming.
 pub fn Feeder.last_blocked(self) -> Duration? { @lid.last_blocked }

@@ -56,6 +56,7 @@ test "one read of Miso as she runs past isn't enough" {
   kitchen.expect_lid_stays(0, 200ms, [Cat { tag: miso }])
   expect kitchen.feeder.presence.hears_allowed_cat()
   kitchen.expect_lid_stays(0, 10s, [Cat { tag: bandit }])
+  expect kitchen.feeder.visits().map(visit => visit.cat) == [bandit]
 }
 
 test "a weak tag still opens the lid, and keeps it open" {
@@ -108,4 +109,41 @@ test "nor does a program that stalls for an hour, even during a read" {
   kitchen.run(each(10ms, 100ms), [Cat { tag: miso }])
   kitchen.board.wait_until(1h)
   kitchen.expect_lid_stays(100, 10s, [Cat { tag: miso }])
+}
+
+test "the owner sees who came, when, and whether the lid was open" {
+  var kitchen = Kitchen {}
+  kitchen.run(10s)
+  kitchen.run(20s, [Cat { tag: bandit }])
+  kitchen.run(30s)
+  kitchen.run(20s, [Cat { tag: miso }])
+  kitchen.run(2s, [Cat { tag: bandit }])
+  kitchen.run(30s)
+  expect kitchen.feeder.visits() == [
+    Visit {
+      cat: bandit,
+      is_allowed: false,
+      arrived: 10.25s,
+      last_seen: 29.75s,
+      found_lid_open: false,
+    },
+    Visit { cat: miso, is_allowed: true, arrived: 60.25s, last_seen: 79.75s, found_lid_open: true },
+    Visit {
+      cat: bandit,
+      is_allowed: false,
+      arrived: 80.25s,
+      last_seen: 81.75s,
+      found_lid_open: true,
+    },
+  ]
+}
+
+test "the owner is told when visits were dropped" {
+  var kitchen = Kitchen { feeder: Feeder.new([miso], max_visits: 2) }
+  for _ in 0..5 {
+    kitchen.run(1s, [Cat { tag: bandit }])
+    kitchen.run(15s)
+  }
+
+  expect kitchen.feeder.visits().size == 2 and kitchen.feeder.dropped_visits() == 3
 }

@@ -1,0 +1,37 @@
+const miso = Identity { number: 0x0ca7_f00d }
+const bandit = Identity { number: 0x0ca7_f00c }
+
+fn log_of(sightings: [(Identity, Duration)], capacity: Capacity = 9) -> VisitLog {
+  var log = VisitLog(capacity)
+  for (cat, at) in sightings { log.record(cat, cat == miso, at, false) }
+  log
+}
+
+fn VisitLog.spans(self) -> List<(Identity, Duration, Duration)> {
+  @visits.map(visit => (visit.cat, visit.arrived, visit.last_seen))
+}
+
+test "a pause of over ten seconds starts a new visit" {
+  log = log_of([(miso, 1s), (miso, 11s), (miso, 21_001ms), (miso, 22s)])
+  expect log.spans() == [(miso, 1s, 11s), (miso, 21_001ms, 22s)]
+}
+
+test "two cats that are there together have one visit each" {
+  log = log_of([(miso, 1s), (bandit, 2s), (miso, 3s), (bandit, 4s)])
+  expect log.spans() == [(miso, 1s, 3s), (bandit, 2s, 4s)]
+  expect log.visits.map(visit => visit.is_allowed) == [true, false]
+}
+
+test "a visit remembers that the lid was open at some time" {
+  var log = VisitLog(1)
+  log.record(bandit, false, 1s, false)
+  expect not log.visits[0].found_lid_open
+  log.record(bandit, false, 2s, true)
+  log.record(bandit, false, 3s, false)
+  expect log.visits[0].found_lid_open
+}
+
+test "a full list drops its oldest visit, and counts it" {
+  log = log_of([(miso, 1m), (bandit, 2m), (miso, 3m), (miso, 4m)], capacity: 2)
+  expect log.spans() == [(miso, 3m, 3m), (miso, 4m, 4m)] and log.dropped == 2
+}
