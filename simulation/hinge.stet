@@ -22,8 +22,10 @@ pub type Hinge {
   pub on_top: Obstacle? = none,
   pub readonly motion: Motion = :stopped,
 
-  // The longest that the motor has pushed on an obstacle without a break.
+  // The longest that the motor has pushed on an obstacle without a break, in either direction,
+  // and the longest in closing.
   pub readonly longest_push: Duration = 0s,
+  pub readonly longest_pinch: Duration = 0s,
   place: Place = 0,
   push: Duration = 0s,
   held_load_grams: u16 = 0,
@@ -68,6 +70,7 @@ pub fn Hinge.advance(edit self, span: Duration) {
       @place += room * direction
       @push += span - room * 1us
       @longest_push = max(@longest_push, @push)
+      if @motion == :closing { @longest_pinch = max(@longest_pinch, @push) }
       (@held_load_grams, @held_for) = (met.load_grams, load_lag)
       return
     }
