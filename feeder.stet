@@ -54,7 +54,8 @@ pub fn Feeder.step(edit self, now: Duration) -> Duration uses hardware.Antenna, 
     or (@presence.recent[0] is some(read)
       and @presence.follows(old @presence, read)
       and last decoder.decode returned cat
-      and cat == read.cat)
+      and cat == read.cat
+      and read.at == old @reader.last_read)
 
   // The lid opens only on a second read of an allowed cat, or to back away from something.
   claim Motor.drive(:opening) never called
@@ -70,9 +71,22 @@ pub fn Feeder.step(edit self, now: Duration) -> Duration uses hardware.Antenna, 
   claim not (old @lid).is_closing_on_something(now) or Motor.drive(:opening) called
   claim if @lid.motion != :stopped { result <= now + 10ms }
 
-  // Only the reader uses the antenna, and only the lid uses the motor, so their own claims hold.
+  // The antenna is only used, and the reader only changed, by one step of the reader. So its claims
+  // about tuning and rest hold from one call to the next. The same goes for the motor and the lid.
   claim never uses Antenna except [Reader.step]
+  claim Reader.step.calls.size == 1
+  claim before Reader.step(given, time) { identical(given, old @reader) and time == now }
+  claim every Reader.step(stepped) returned _ { identical(stepped, @reader) }
+
   claim never uses Motor except [Lid.step]
+  claim Lid.step.calls.size == 1
+  claim before Lid.step(given, time) { identical(given, old @lid) and time == now }
+  claim every Lid.step(stepped) returned _ { identical(stepped, @lid) }
+
+  // The lid is always asked to move when the reads call for it.
+  claim Antenna.finish_read never called
+    or ((not @presence.has_two_allowed_reads(now) or Lid.step(demand: :open) called)
+      and (not @presence.has_lost_every_allowed_cat(now) or Lid.step(demand: :close) called))
 
   @last_step = now
 

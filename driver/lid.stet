@@ -39,6 +39,7 @@ pub fn Lid.step(edit self, now: Duration, demand: Demand) {
   // The motor is told of each change of motion, and of nothing else.
   claim before Motor.drive(_) { Motor.drive never called }
   claim if @motion == old @motion { Motor.drive never called } else { Motor.drive(@motion) called }
+  claim @since == if @motion == old @motion { old @since } else { now }
   claim before Motor.drive(motion) {
     match motion {
       :opening => demand == :open or (old self).is_closing_on_something(now)

@@ -31,12 +31,12 @@ pub data Read { at: Duration, cat: Identity? }
 pub type Reader {
   pub readonly is_reading: Bool = false,
   pub readonly next_round: Duration = 0s,
+  pub readonly last_read: Duration = 0s,
   setting: Setting = 0,
 
   // The level after the last tuning. It doesn't follow later probes, or a cat could creep up.
   baseline: Level = 0,
   reads_owed: Int = 0,
-  last_read: Duration = 0s,
   last_heard: Duration? = none,
 }
 
@@ -73,6 +73,8 @@ pub fn Reader.step(edit self, now: Duration, must_read: Bool) -> Read? {
   claim before Antenna.finish_read(_) { old @is_reading and Antenna.finish_read never called }
   claim (result is not none) == Antenna.finish_read called
   claim if result is some(read) { last decoder.decode returned cat and cat == read.cat }
+  claim if result is some(read) { read.at == old @last_read }
+  claim @last_read == if Antenna.start_read called { now } else { old @last_read }
 
   if now < @wake_time() { return none }
   if @is_reading { return @finish_read() }
