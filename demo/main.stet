@@ -1,0 +1,76 @@
+// A day in a kitchen. Miso is on a special diet, and Bandit would like some of it.
+
+import feeder { Feeder, Identity, Visit }
+import ../simulator { Board, Cat, Obstacle, steel_bowl }
+
+const miso = Identity { number: 0x0ca7_f00d }
+const bandit = Identity { number: 0x0ca7_f00c }
+
+type Kitchen { board: Board = Board.new(), driver: Feeder = Feeder.new([miso]) }
+
+fn Kitchen.wait_until(edit self, time: Duration) { @board.run(edit @driver, time - @board.now) }
+
+// A cat walks up, stays for a while, and leaves.
+fn Kitchen.visit(edit self, tag: Identity, stay: Duration, distance_mm: Size = 60) {
+  for steps_left in reverse 1..10 {
+    @board.cats = [Cat { tag, distance_mm: distance_mm + 40 * steps_left }]
+    @board.run(edit @driver, 100ms)
+  }
+
+  @board.cats = [Cat { tag, distance_mm }]
+  @board.run(edit @driver, stay)
+  @board.cats = []
+}
+
+fn live_a_day() -> Kitchen {
+  var kitchen = Kitchen {}
+  kitchen.wait_until(6h + 40m)
+  kitchen.visit(bandit, 45s)
+  kitchen.wait_until(7h)
+  kitchen.visit(miso, 4m)
+
+  // The owner swaps the plastic bowl for a steel one, and Bandit has a nap beside it.
+  kitchen.wait_until(12h)
+  kitchen.board.bowl = steel_bowl
+  kitchen.wait_until(12h + 30m)
+  kitchen.visit(miso, 3m)
+  kitchen.wait_until(14h)
+  kitchen.visit(bandit, 90m, distance_mm: 120)
+
+  // After supper, he gets his head under the lid before it can close.
+  kitchen.wait_until(18h + 15m)
+  kitchen.visit(miso, 5m)
+  kitchen.board.lid.under = Obstacle { percent_open: 45 }
+  kitchen.visit(bandit, 6s)
+  kitchen.board.lid.under = none
+  kitchen.wait_until(24h)
+  kitchen
+}
+
+fn time_of_day(time: Duration) -> Text {
+  "{(time / 1h).zero_pad(2)}:{(time / 1m % 60).zero_pad(2)}:{(time / 1s % 60).zero_pad(2)}"
+}
+
+fn describe(visit: Visit) -> Text {
+  name = if visit.cat == miso { "Miso  " } else { "Bandit" }
+  outcome = match (visit.is_allowed, visit.found_lid_open) {
+    (true, true) => "fed"
+    (true, false) => "allowed, but the lid didn't open"
+    (false, true) => "found the lid open"
+    (false, false) => "kept out"
+  }
+
+  "{time_of_day(visit.arrived)} to {time_of_day(visit.last_seen)}  {name}  {visit.cat}  {outcome}"
+}
+
+fn main() {
+  kitchen = live_a_day()
+  for visit in kitchen.driver.visits() { Console.print(describe(visit)) }
+  if kitchen.driver.last_blocked() is some(time) {
+    Console.print("The lid last met resistance at {time_of_day(time)}.")
+  }
+
+  percent_on =
+    100.0 * kitchen.board.antenna_time.float_seconds() / kitchen.board.now.float_seconds()
+  Console.print("The antenna was on for {percent_on.to_fixed(2)}% of the day.")
+}
