@@ -8,7 +8,8 @@
   the thief at the food for as long as she stays in the way. Not pinching a cat comes first, so the
   lid reverses for anyone, and keeps trying to close.
 - **Both cats at the bowl.** The spec doesn't let the lid close on the allowed cat, so it stays open
-  while she is detected, whoever else is there.
+  while she is detected, whoever else is there. If the other tag drowns hers out for three seconds,
+  she counts as gone, and the lid starts closing and relies on reversing.
 
 ## Rules that must always hold
 1. The lid opens only after two valid reads of exactly the same allowed identity, or to back away
@@ -19,3 +20,15 @@
 5. The antenna is off most of the time, whatever the cats do.
 6. An allowed cat gets her food, even from a metal bowl, and the lid shuts after she leaves.
 7. Every cat that is identified is in the list of visits, and no visit is dropped silently.
+
+## Other rules
+- Reads of nobody, or of another cat, may come between the two reads that open the lid.
+- One valid read of any allowed cat keeps an open lid from closing. It takes two to reopen a lid that
+  has started closing.
+- After resistance, the lid waits three seconds from when it met it, and then tries again, without
+  limit. In the first 100 ms of opening, load is ignored, so that it can pull free.
+- A lid that's pried open, or is open at start-up, is closed by the usual rule.
+- Even if no probe notices anything, there's a read every 30 seconds, or every 2 seconds if a tag
+  was heard in the last 10.
+- A cat that isn't seen for over ten seconds starts a new visit. An animal with no tag isn't listed.
+- Visits are kept in memory, and are timed from start-up.
