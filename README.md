@@ -46,17 +46,17 @@ Four times a second, a 200 µs probe measures the antenna's voltage. If that has
 
 ## What's proved
 These hold whatever the board answers, and however early or late the steps come.
-- The lid starts opening only on a second valid read of the same allowed identity within three seconds, or to back away from something that it was closing on. The two reads are separate captures, and a read is only valid if its CRC is right.
+- The lid starts opening only on a second valid read of the same allowed identity within three seconds, or to back away from something that it was closing on. The two reads are separate captures, and a read is only valid if its CRC matches.
 - The lid starts closing only when the last twelve reads have all found no allowed cat.
 - A closing lid reverses in the same step that senses over 150 g against it, or finds that it's still not shut after two seconds. While the lid moves, the driver asks for a step every 10 ms.
 - When the reads call for it, a resting lid does move, unless it met resistance in the last three seconds.
 - No tuning or probing runs between the start of a read and its finish.
-- The antenna is used in rounds that start at least 250 ms apart, with at most 14 probes and one read in each. With the times in hardware.stet, that's 15% at the most.
+- The antenna is used in rounds that start at least 250 ms apart, with at most 14 probes and one read in each. With the times in hardware.stet, that's about 15% at the most.
 - If the antenna has a single peak and the probes have no noise, tuning ends exactly on that peak.
 - No index or sum in the driver can panic, apart from the count of dropped visits at 2^56.
 
 ## What's only tested
-- That the decoder recovers the bits that a tag sent, from clean, jittered, weak and colliding signals, and that it takes six wrong bits to turn one identity into another.
+- That the decoder recovers the bits that a tag sent, from clean, jittered, weak and colliding signals, that the CRC is worked out rightly, and that it takes six wrong bits to turn one identity into another.
 - That a cat is noticed, read and fed, even from a steel bowl or with noisy tuning, and that the lid stops at each end and shuts after her. Generated households check this, and the rules above, against where the cats really are.
 - That an idle antenna is on for about 0.2% of the time.
 - The list of visits.

@@ -48,7 +48,15 @@ pub fn Lid.step(edit self, now: Duration, demand: Demand) {
     }
   }
 
+  // What it remembers is what it sensed.
   claim Motor.sense.calls.size == 1
+  claim last Motor.sense returned sensed and @position == sensed.position
+  claim @last_blocked == old @last_blocked
+    or (@last_blocked == now
+      and old @motion != :stopped
+      and last Motor.sense returned sensed
+      and (sensed.load_grams > 150 or now - old @since > 2s))
+
   claim if (old self).is_closing_on_something(now) { @motion == :opening }
 
   // Unless it was blocked just now, a resting lid does what it's asked.

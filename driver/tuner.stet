@@ -45,6 +45,9 @@ fn higher(best: Peak, candidate: Int) -> Peak {
 }
 
 fn measure(setting: Setting) -> Level {
+  claim before Antenna.probe() { last Antenna.tune(tuned) returned _ and tuned == setting }
+  claim last Antenna.probe returned level and level == result
+
   Antenna.tune(setting)
   Antenna.probe()
 }
