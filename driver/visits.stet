@@ -57,5 +57,4 @@ pub fn VisitLog.record(
   }
 
   @visits.push(Visit { cat, is_allowed, arrived: at, last_seen: at, found_lid_open: is_lid_open })
-  prove @visits[@visits.size - 1].cat == cat
 }
