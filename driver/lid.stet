@@ -25,7 +25,7 @@ pub type Lid {
 }
 
 pub fn Lid.new() -> Lid {
-  claim result.motion == :stopped
+  claim result.motion == :stopped and result.last_blocked is none
 
   Lid {}
 }
@@ -51,19 +51,38 @@ pub fn Lid.step(edit self, now: Duration, demand: Demand) {
   // What it remembers is what it sensed.
   claim Motor.sense.calls.size == 1
   claim last Motor.sense returned sensed and @position == sensed.position
-  claim @last_blocked == old @last_blocked
-    or (@last_blocked == now
-      and old @motion != :stopped
-      and last Motor.sense returned sensed
-      and (sensed.load_grams > 150 or now - old @since > 2s))
-
-  claim if (old self).is_closing_on_something(now) { @motion == :opening }
-
-  // Unless it was blocked just now, a resting lid does what it's asked.
-  claim if old @motion == :stopped and not (old @last_blocked is some(time) and now - time < 3s) {
-    (demand != :open or @position == :open or @motion == :opening)
-      and (demand != :close or @position == :shut or @motion == :closing)
+  claim if (old self).is_closing_on_something(now) or (old self).is_opening_on_something(now) {
+    @last_blocked == now
+  } else {
+    @last_blocked == old @last_blocked
   }
+
+  // A moving lid goes on to the end and stops there, unless it meets resistance or a cat is back.
+  claim if old @motion == :closing {
+    if (old self).is_closing_on_something(now) or demand == :open {
+      @motion == :opening
+    } else {
+      @motion == if @position == :shut { :stopped } else { :closing }
+    }
+  }
+
+  claim if old @motion == :opening {
+    if (old self).is_opening_on_something(now) or @position == :open {
+      @motion == :stopped
+    } else {
+      @motion == :opening
+    }
+  }
+
+  // Unless it was blocked just now, a resting lid does what it's asked, if it isn't there already.
+  claim if old @motion == :stopped {
+    is_pausing = old @last_blocked is some(time) and now - time < 3s
+    (@motion == :opening) == (not is_pausing and demand == :open and @position != :open)
+      and (@motion == :closing) == (not is_pausing and demand == :close and @position != :shut)
+  }
+
+  // Whatever the sensors say, the motor isn't left running one way for over two seconds.
+  claim if @motion != :stopped { now - @since <= 2s }
 
   feedback = Motor.sense()
   @position = feedback.position
@@ -110,4 +129,12 @@ pub spec fn Lid.is_closing_on_something(self, now: Duration) -> Bool {
     and last Motor.sense returned feedback
     and feedback.position != :shut
     and (feedback.load_grams > 150 or now - @since > 2s)
+}
+
+// The same, of an opening lid that has had 100 ms to pull free.
+spec fn Lid.is_opening_on_something(self, now: Duration) -> Bool {
+  @motion == :opening
+    and last Motor.sense returned feedback
+    and feedback.position != :open
+    and ((feedback.load_grams > 150 and now - @since >= 100ms) or now - @since > 2s)
 }

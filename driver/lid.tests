@@ -46,6 +46,42 @@ test "a lid that's held back too gently to feel reverses when it's late" {
   expect bench.rests_at(100)
 }
 
+test "an opening lid that's held back too gently to feel stops when it's late, and rests" {
+  var bench = Bench {}
+  bench.board.lid.on_top = Obstacle { percent_open: 30, load_grams: each(u16(0), 100, 150) }
+  bench.run(2010ms, :open)
+  expect bench.board.lid.motion == :opening and bench.lid.last_blocked is none
+
+  bench.run(3s, :open)
+  expect bench.rests_at(30) and bench.lid.last_blocked == 2010ms
+  bench.run(watch_time, :open)
+  expect bench.board.lid.motion == :opening
+}
+
+test "one gram over the limit is resistance, in either direction" {
+  var opening = Bench {}
+  opening.board.lid.on_top = Obstacle { percent_open: 30, load_grams: 151 }
+  opening.run(1s, :open)
+  expect opening.rests_at(30) and opening.board.lid.longest_push <= watch_time
+
+  var closing = open_bench()
+  closing.board.lid.under = Obstacle { percent_open: 30, load_grams: 151 }
+  closing.run(2s, :close)
+  expect closing.rests_at(100) and closing.board.lid.longest_push <= watch_time
+}
+
+test "a lid that's held from both sides runs its motor once each way, and then rests" {
+  var bench = Bench {}
+  obstacle = Obstacle { percent_open: 50, load_grams: 100 }
+  bench.board.lid.force_to(50)
+  (bench.board.lid.under, bench.board.lid.on_top) = (obstacle, obstacle)
+  bench.run(4030ms, :close)
+  for _ in 0..29 {
+    expect bench.rests_at(50)
+    bench.run(100ms, :close)
+  }
+}
+
 test "a cat that comes back reopens a closing lid" {
   var bench = open_bench()
   bench.run(500ms, :close)
