@@ -41,7 +41,8 @@ pub type Reader {
 }
 
 pub fn Reader.new() -> Reader {
-  claim not result.is_reading
+  claim not result.is_reading and result.next_round == 0s and result.last_read == 0s
+  claim result.reads_owed == 8
 
   // A cat may be there already, and there's no baseline to show it.
   Reader { reads_owed: reads_after_movement }
@@ -69,12 +70,41 @@ pub fn Reader.step(edit self, now: Duration, must_read: Bool) -> Read? {
   claim @next_round
     == if not old @is_reading and now >= old @next_round { now + 250ms } else { old @next_round }
 
+  // So with the times in hardware.stet, the field is on for at most 38 ms in each of them.
+  claim probe_time * Antenna.probe.calls.size + read_time * Antenna.start_read.calls.size <= 38ms
+
+  // A round that's due always probes. It goes on to read if it's asked to, if something has moved
+  // in this round or lately, or if a check is due.
+  claim Antenna.probe called == (not old @is_reading and now >= old @next_round)
+  claim Antenna.probe never called
+    or Antenna.start_read called
+    or (not must_read
+      and every Antenna.probe() returned level { (level - old @baseline).abs() <= 5 }
+      and old @reads_owed <= 0
+      and not (old self).has_waited_to_check(now))
+
+  // A read runs on the setting that tuning has just found, and is collected once it's had its time.
+  claim before Antenna.start_read() {
+    last tuner.retune returned peak
+      and last Antenna.tune(setting) returned _
+      and setting == peak.setting
+  }
+
+  claim Antenna.finish_read called
+    == (old @is_reading and now >= old @last_read + (14 * probe_time + read_time))
+
   // Each result is a capture of its own, and is what the decoder made of it.
   claim before Antenna.finish_read(_) { old @is_reading and Antenna.finish_read never called }
   claim (result is not none) == Antenna.finish_read called
+  claim before decoder.decode(given) {
+    any Antenna.finish_read(edges) returned count { count <= max_edges and given == edges[..count] }
+  }
+
   claim if result is some(read) { last decoder.decode returned cat and cat == read.cat }
   claim if result is some(read) { read.at == old @last_read }
   claim @last_read == if Antenna.start_read called { now } else { old @last_read }
+  claim @last_heard
+    == if result is some(read) and read.cat is not none { some(read.at) } else { old @last_heard }
 
   if now < @wake_time() { return none }
   if @is_reading { return @finish_read() }
@@ -107,4 +137,10 @@ fn Reader.finish_read(edit self) -> Read {
   cat = decoder.decode(edges[..count])
   if cat is not none { @last_heard = @last_read }
   Read { at: @last_read, cat }
+}
+
+// Whether the last read was 30 seconds ago, or 2 seconds if a tag was heard in the last 10.
+spec fn Reader.has_waited_to_check(self, now: Duration) -> Bool {
+  now - @last_read >= 30s
+    or (now - @last_read >= 2s and @last_heard is some(heard) and now - heard <= 10s)
 }

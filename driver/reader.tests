@@ -25,6 +25,12 @@ fn settled_bench() -> Bench {
   bench
 }
 
+test "start-up is followed by eight reads, and then one every thirty seconds" {
+  var bench = Bench {}
+  expect bench.run(62s).map(read => read.at)
+    == [0s, 0.25s, 0.5s, 0.75s, 1s, 1.25s, 1.5s, 1.75s, 31.75s, 61.75s]
+}
+
 test "an empty room costs a probe each round, and two reads a minute" {
   var bench = settled_bench()
   before = bench.board.antenna_time
@@ -36,6 +42,14 @@ test "a cat that walks up is read in the next round" {
   var bench = settled_bench()
   bench.board.cats = [Cat { tag: miso }]
   expect bench.run(round_time) == [Read { at: 5s, cat: miso }]
+}
+
+test "an animal too far off to read is noticed, both as it comes and as it goes" {
+  var bench = settled_bench()
+  bench.board.cats = [Cat { tag: miso, distance_mm: 200 }]
+  expect bench.run(5s).size == 8
+  bench.board.cats = []
+  expect bench.run(5s).size == 8
 }
 
 test "a cat that creeps up is read as soon as she's in range" {
@@ -60,6 +74,16 @@ test "a cat that sleeps by the feeder is only checked on every two seconds" {
   bench.board.cats = [Cat { tag: miso }]
   _ = bench.run(10s)
   expect bench.run(1m).map(read => read.cat) == List.filled(30, some(miso))
+}
+
+test "those checks end ten seconds after her tag was last heard" {
+  var bench = settled_bench()
+  bench.board.cats = [Cat { tag: miso }]
+  expect bench.run(4s).last() == Read { at: 8.75s, cat: miso }
+
+  // The probes see no change, since only her tag goes quiet.
+  bench.board.cats = [Cat { tag: none }]
+  expect bench.run(1m).map(read => read.at) == [10.75s, 12.75s, 14.75s, 16.75s, 18.75s, 48.75s]
 }
 
 test "reading in every round keeps the antenna off for over four fifths of the time" {
