@@ -32,6 +32,7 @@ pub type Feeder {
 pub fn Feeder.new(take allowed: List<Identity>, max_visits: Capacity = 256) -> Feeder {
   claim result.presence.allowed == old allowed
   claim every slot in result.presence.recent { slot is none }
+  claim identical(result.reader, Reader.new()) and identical(result.lid, Lid.new())
 
   Feeder {
     reader: Reader.new(),
@@ -46,6 +47,9 @@ pub fn Feeder.new(take allowed: List<Identity>, max_visits: Capacity = 256) -> F
 // lid unwatched for that long. A step takes up to 3 ms, while it probes and tunes.
 pub fn Feeder.step(edit self, now: Duration) -> Duration uses hardware.Antenna, hardware.Motor {
   require now >= @last_step
+
+  // No step is taken back in time.
+  claim old @last_step <= now and @last_step == now
 
   // The recent reads change only by taking in one new capture, as the decoder read it.
   claim Antenna.finish_read.calls.size <= 1
@@ -87,6 +91,20 @@ pub fn Feeder.step(edit self, now: Duration) -> Duration uses hardware.Antenna, 
   claim Antenna.finish_read never called
     or ((not @presence.has_two_allowed_reads(now) or Lid.step(demand: :open) called)
       and (not @presence.has_lost_every_allowed_cat(now) or Lid.step(demand: :close) called))
+
+  // Every round reads while the lid isn't shut or an allowed cat is detected, and only then is the
+  // reader made to.
+  claim before Reader.step(_, _, is_forced) {
+    is_forced == (old @lid.position != :shut or (old @presence).has_an_allowed_read())
+  }
+
+  // The caller sleeps until something is due, and no longer.
+  claim result
+    == if @lid.motion == :stopped {
+      @reader.due_time()
+    } else {
+      min(@reader.due_time(), now + 10ms)
+    }
 
   @last_step = now
 

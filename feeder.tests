@@ -59,6 +59,27 @@ test "one read of Miso as she runs past isn't enough" {
   expect kitchen.feeder.visits().map(visit => visit.cat) == [bandit]
 }
 
+test "one read of a cat that no probe noticed is followed up in the next round" {
+  var kitchen = Kitchen {}
+  kitchen.run(10s, [Cat { tag: none }])
+
+  // Her tag comes into range without her moving, so the check at 31.75 s is the first to hear it.
+  kitchen.expect_lid_stays(0, 22s, [Cat { tag: miso }])
+  kitchen.run(50ms, [Cat { tag: miso }])
+  expect kitchen.board.lid.motion == :opening
+}
+
+test "a lid that was held shut opens for Miso as soon as its pause is over" {
+  var kitchen = Kitchen {}
+  kitchen.board.lid.on_top = Obstacle { percent_open: 0 }
+  kitchen.run(each(10s, 14s, 18s), [Cat { tag: miso }])
+  blocked = try kitchen.feeder.last_blocked()
+
+  kitchen.board.lid.on_top = none
+  kitchen.run(blocked + 3250ms - kitchen.board.now, [Cat { tag: miso }])
+  expect kitchen.board.lid.motion == :opening
+}
+
 test "a weak tag still opens the lid, and keeps it open" {
   var kitchen = Kitchen {}
   kitchen.run(4s, [Cat { tag: miso, distance_mm: 150 }])

@@ -66,6 +66,13 @@ pub spec fn Presence.follows(self, earlier: Presence, read: Read) -> Bool {
     and every at in 1..12 { @recent[at] == earlier.recent[at - 1] }
 }
 
+// One of the last twelve reads found an allowed identity.
+pub spec fn Presence.has_an_allowed_read(self) -> Bool {
+  any at in 0..12 {
+    @recent[at] is some(read) and read.cat is some(cat) and @allowed.has(cat)
+  }
+}
+
 // The newest read and one from the last three seconds both found the same allowed identity.
 pub spec fn Presence.has_two_allowed_reads(self, now: Duration) -> Bool {
   @recent[0] is some(second) and second.cat is some(cat) and @allowed.has(cat) and any at in 1..12 {

@@ -90,8 +90,7 @@ pub fn Reader.step(edit self, now: Duration, must_read: Bool) -> Read? {
       and setting == peak.setting
   }
 
-  claim Antenna.finish_read called
-    == (old @is_reading and now >= old @last_read + (14 * probe_time + read_time))
+  claim Antenna.finish_read called == (old @is_reading and now >= (old self).due_time())
 
   // Each result is a capture of its own, and is what the decoder made of it.
   claim before Antenna.finish_read(_) { old @is_reading and Antenna.finish_read never called }
@@ -137,6 +136,11 @@ fn Reader.finish_read(edit self) -> Read {
   cat = decoder.decode(edges[..count])
   if cat is not none { @last_heard = @last_read }
   Read { at: @last_read, cat }
+}
+
+// When the running read has had its time, even after 14 probes, or else when the next round begins.
+pub spec fn Reader.due_time(self) -> Duration {
+  if @is_reading { @last_read + (14 * probe_time + read_time) } else { @next_round }
 }
 
 // Whether the last read was 30 seconds ago, or 2 seconds if a tag was heard in the last 10.
