@@ -21,13 +21,17 @@ pub data Visit {
 
 // `visits` are in order of arrival. `dropped` counts the older ones that there was no room for.
 pub type VisitLog {
-  capacity: Capacity,
+  pub readonly capacity: Capacity,
   pub readonly visits: List<Visit> = [],
   pub readonly dropped: Size = 0,
 }
   claim @visits.size <= @capacity
 
-pub fn VisitLog.new(capacity: Capacity) -> VisitLog { VisitLog { capacity } }
+pub fn VisitLog.new(capacity: Capacity) -> VisitLog {
+  claim result.capacity == capacity and result.visits.is_empty() and result.dropped == 0
+
+  VisitLog { capacity }
+}
 
 // Adds a sighting to the cat's current visit, or starts a new one.
 pub fn VisitLog.record(
@@ -37,6 +41,14 @@ pub fn VisitLog.record(
   at: Duration,
   is_lid_open: Bool,
 ) {
+  claim @follows(old self, Visit {
+    cat,
+    is_allowed,
+    arrived: at,
+    last_seen: at,
+    found_lid_open: is_lid_open,
+  })
+
   claim any visit in @visits { visit.cat == cat and visit.last_seen == at }
 
   // A visit only leaves the list when that's full, and then it's counted.
@@ -57,4 +69,44 @@ pub fn VisitLog.record(
   }
 
   @visits.push(Visit { cat, is_allowed, arrived: at, last_seen: at, found_lid_open: is_lid_open })
+}
+
+// The claims are written in these terms, which share no code or constants with the above.
+
+// Whether this is `earlier` with one more sighting, which is written as a visit of no length. It
+// either extends the cat's current visit or is added at the end, and nothing else changes, except
+// that a full list loses its oldest visit and counts it.
+pub spec fn VisitLog.follows(self, earlier: VisitLog, sighting: Visit) -> Bool {
+  visits = earlier.visits
+  @capacity == earlier.capacity
+    and if any at in 0..visits.size { is_current(visits, at, sighting) } {
+      @dropped == earlier.dropped and @visits.size == visits.size and every at in 0..visits.size {
+        @visits[at]
+          == if is_current(visits, at, sighting) {
+            extended(visits[at], sighting)
+          } else {
+            visits[at]
+          }
+      }
+    } else if visits.size == earlier.capacity {
+      @dropped == earlier.dropped + 1 and @visits == visits[1..] + [sighting]
+    } else {
+      @dropped == earlier.dropped and @visits == visits + [sighting]
+    }
+}
+
+// Whether `visits[at]` is the sighted cat's latest visit, and she was seen within ten seconds.
+spec fn is_current(visits: [Visit], at: Int, sighting: Visit) -> Bool {
+  0 <= at < visits.size
+    and visits[at].cat == sighting.cat
+    and sighting.arrived - visits[at].last_seen <= 10s
+    and every later in at + 1..visits.size { visits[later].cat != sighting.cat }
+}
+
+spec fn extended(visit: Visit, sighting: Visit) -> Visit {
+  Visit {
+    ..visit,
+    last_seen: sighting.last_seen,
+    found_lid_open: visit.found_lid_open or sighting.found_lid_open,
+  }
 }

@@ -35,3 +35,19 @@ test "a full list drops its oldest visit, and counts it" {
   log = log_of([(miso, 1m), (bandit, 2m), (miso, 3m), (miso, 4m)], capacity: 2)
   expect log.spans() == [(miso, 3m, 3m), (miso, 4m, 4m)] and log.dropped == 2
 }
+
+test "the visits that are left stay in order" {
+  log = log_of([(miso, 1m), (miso, 2m), (bandit, 3m), (miso, 4m), (bandit, 5m)], capacity: 4)
+  expect log.visits.map(visit => visit.arrived) == [2m, 3m, 4m, 5m] and log.dropped == 1
+}
+
+test "a visit that's dropped while it's going on is counted, and starts again" {
+  log = log_of([(miso, 1s), (bandit, 2s), (miso, 3s)], capacity: 1)
+  expect log.spans() == [(miso, 3s, 3s)] and log.dropped == 2
+}
+
+test "a single sighting at an open lid is remembered" {
+  var log = VisitLog(1)
+  log.record(bandit, false, 1s, true)
+  expect log.visits[0].found_lid_open
+}
