@@ -26,7 +26,7 @@ For a board of your own, provide the `Antenna` and `Motor` ports in hardware.ste
 |-|-|
 | `Feeder.new(allowed, max_visits = 256)` | Makes a driver that opens for the allowed identities. |
 | `step(now)` | Does what's due, and returns when to call it again. It panics if `now` goes backward. |
-| `visits()` | Lists each cat that was read twice, allowed or not: when she came, when she was last seen, and whether the lid was open. |
+| `visits()` | Lists each cat that was read twice within three seconds, allowed or not: when she came, when she was last seen, and whether the lid was open. |
 | `dropped_visits()` | Counts the oldest visits, which were dropped to stay within `max_visits`. |
 | `last_blocked()` | Says when the lid last met resistance. |
 

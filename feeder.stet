@@ -113,7 +113,9 @@ pub fn Feeder.step(edit self, now: Duration) -> Duration uses hardware.Antenna, 
   var demand: Demand = :stay
   if @reader.step(now, must_read) is some(read) {
     demand = @presence.record(read, now)
-    if @presence.confirmed_cat(now) is some(cat) {
+
+    // A read that's collected too late to move the lid still shows who was there when it ran.
+    if @presence.confirmed_cat(read.at) is some(cat) {
       @log.record(cat, @presence.allowed.has(cat), read.at, @lid.position != :shut)
     }
   }
@@ -123,8 +125,8 @@ pub fn Feeder.step(edit self, now: Duration) -> Duration uses hardware.Antenna, 
   min(wake_time, @lid.wake_time(now) else wake_time)
 }
 
-// Every cat that was read twice, allowed or not, in order of arrival. A visit that's still going
-// on is included.
+// Every cat that was read twice within three seconds, allowed or not, in order of arrival. A visit
+// that's still going on is included.
 pub fn Feeder.visits(self) -> [Visit] { @log.visits }
 
 // How many older visits have been dropped to make room.

@@ -159,6 +159,16 @@ test "the owner sees who came, when, and whether the lid was open" {
   ]
 }
 
+test "a cat whose second read is collected late is listed, though the lid doesn't open" {
+  var kitchen = Kitchen {}
+  cat = each(miso, bandit)
+  kitchen.run(260ms, [Cat { tag: cat }])
+  kitchen.board.wait_until(each(4s, 1h))
+  kitchen.run(1us, [Cat { tag: cat }])
+  kitchen.expect_lid_stays(0, 10s)
+  expect kitchen.feeder.visits().map(visit => (visit.cat, visit.arrived)) == [(cat, 250ms)]
+}
+
 test "the owner is told when visits were dropped" {
   var kitchen = Kitchen { feeder: Feeder.new([miso], max_visits: 2) }
   for _ in 0..5 {
