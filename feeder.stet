@@ -26,6 +26,11 @@ pub type Feeder {
   log: VisitLog,
   last_step: Duration = 0s,
 }
+  // The reads were made in order, and none of them in the future.
+  claim @reader.last_read <= @last_step
+  claim every slot in @presence.recent {
+    if slot is some(read) { read.at <= @reader.last_read }
+  }
 
 // The lid opens for any of the `allowed` cats, and for no others. Only the latest `max_visits`
 // visits are kept.
@@ -33,6 +38,7 @@ pub fn Feeder.new(take allowed: List<Identity>, max_visits: Capacity = 256) -> F
   claim result.presence.allowed == old allowed
   claim every slot in result.presence.recent { slot is none }
   claim identical(result.reader, Reader.new()) and identical(result.lid, Lid.new())
+  claim identical(result.log, VisitLog.new(max_visits))
 
   Feeder {
     reader: Reader.new(),
@@ -97,6 +103,33 @@ pub fn Feeder.step(edit self, now: Duration) -> Duration uses hardware.Antenna, 
   claim before Reader.step(_, _, is_forced) {
     is_forced == (old @lid.position != :shut or (old @presence).has_an_allowed_read())
   }
+
+  // Each read that identifies a cat is a sighting in the list of visits, which nothing else
+  // changes.
+  claim if Antenna.finish_read called and @presence.identified_cat() is some(cat) {
+    @log.follows(old @log, Visit {
+      cat,
+      is_allowed: @presence.allowed.has(cat),
+      arrived: old @reader.last_read,
+      last_seen: old @reader.last_read,
+      found_lid_open: old @lid.position != :shut,
+    })
+  } else {
+    identical(@log, old @log)
+  }
+
+  // In the owner's terms, no visit goes missing uncounted, and nobody is let in unlisted.
+  claim @dropped_visits() > (old self).dropped_visits() or every earlier in (old self).visits() {
+    any visit in @visits() {
+      visit.cat == earlier.cat and visit.arrived == earlier.arrived
+    }
+  }
+
+  claim Lid.step(demand: :open) never called or any visit in @visits() {
+    @presence.allowed.has(visit.cat) and now - visit.last_seen <= 3s
+  }
+
+  claim if (old @lid).is_closing_on_something(now) { @last_blocked() == now }
 
   // The caller sleeps until something is due, and no longer.
   claim result

@@ -1,6 +1,7 @@
 import ./simulator { Board, Cat, Obstacle, plastic_bowl, steel_bowl }
 
 const miso = Identity { number: 0x0ca7_f00d }
+const tofu = Identity { number: 0x70f0_0001 }
 
 // This is one bit away from Miso's, and isn't allowed.
 const bandit = Identity { number: 0x0ca7_f00c }
@@ -159,6 +160,41 @@ test "the owner sees who came, when, and whether the lid was open" {
   ]
 }
 
+test "each of two allowed cats is fed, and is listed as allowed" {
+  var kitchen = Kitchen { feeder: Feeder.new([miso, tofu]) }
+  for (cat, percent_open) in [(tofu, 100), (bandit, 0), (miso, 100)] {
+    kitchen.run(1500ms, [Cat { tag: cat }])
+    kitchen.expect_lid_stays(percent_open, 5s, [Cat { tag: cat }])
+    kitchen.run(5s)
+  }
+
+  expect kitchen.feeder.visits().map(visit => (visit.cat, visit.is_allowed, visit.found_lid_open))
+    == [(tofu, true, true), (bandit, false, false), (miso, true, true)]
+}
+
+test "a thief at a lid that's stuck ajar is listed as finding it open" {
+  var kitchen = Kitchen {}
+  obstacle = Obstacle { percent_open: each(1, 50, 99) }
+  kitchen.board.lid.force_to(obstacle.percent_open)
+  (kitchen.board.lid.under, kitchen.board.lid.on_top) = (obstacle, obstacle)
+  kitchen.run(10s, [Cat { tag: bandit }])
+  expect kitchen.board.lid.position() == :ajar
+  expect kitchen.feeder.visits().map(visit => (visit.cat, visit.found_lid_open)) == [(bandit, true)]
+}
+
+test "a thief is still listed after the lid has met resistance" {
+  var kitchen = kitchen_with_open_lid()
+  kitchen.board.lid.under = Obstacle { percent_open: 40 }
+  kitchen.run(5s)
+  expect kitchen.feeder.last_blocked() is not none
+
+  kitchen.board.lid.under = none
+  kitchen.run(5s)
+  kitchen.run(2s, [Cat { tag: bandit }])
+  expect kitchen.feeder.visits().map(visit => (visit.cat, visit.found_lid_open))
+    == [(miso, true), (bandit, false)]
+}
+
 test "a cat whose second read is collected late is listed, though the lid doesn't open" {
   var kitchen = Kitchen {}
   cat = each(miso, bandit)
@@ -177,4 +213,16 @@ test "the owner is told when visits were dropped" {
   }
 
   expect kitchen.feeder.visits().size == 2 and kitchen.feeder.dropped_visits() == 3
+}
+
+test "by default, the latest 256 visits are kept" {
+  var kitchen = Kitchen {}
+  for number in 0..257 {
+    kitchen.run(500ms, [Cat { tag: Identity { number: u32(number) } }])
+    kitchen.run(250ms)
+  }
+
+  expect kitchen.feeder.visits().map(visit => Int(visit.cat.number))
+    == List.filled_by(256, at => at + 1)
+  expect kitchen.feeder.dropped_visits() == 1
 }

@@ -42,6 +42,8 @@ pub fn Presence.record(edit self, read: Read, now: Duration) -> Demand {
 // The cat in the newest read, allowed or not, if an earlier read agrees. Reads of nobody or of
 // another cat may come between the two, as they do when a tag is weak or two cats jostle.
 pub fn Presence.confirmed_cat(self, now: Duration) -> Identity? {
+  claim if @recent[0] is some(newest) and newest.at == now { result == @identified_cat() }
+
   cat = try (try @recent[0]).cat
   for at in 1..reads_kept {
     if @recent[at] is some(read) and read.cat == cat and is_fresh(read, now) { return cat }
@@ -71,6 +73,16 @@ pub spec fn Presence.has_an_allowed_read(self) -> Bool {
   any at in 0..12 {
     @recent[at] is some(read) and read.cat is some(cat) and @allowed.has(cat)
   }
+}
+
+// The cat in the newest read, allowed or not, if one up to three seconds before it found her too.
+pub spec fn Presence.identified_cat(self) -> Identity? {
+  second = @recent[0] else return none
+  was_read_before = any at in 1..12 {
+    @recent[at] is some(first) and first.cat == second.cat and second.at - first.at <= 3s
+  }
+
+  if was_read_before { second.cat } else { none }
 }
 
 // The newest read and one from the last three seconds both found the same allowed identity.
