@@ -32,6 +32,20 @@ pub type Feeder {
     if slot is some(read) { read.at <= @reader.last_read }
   }
 
+  // The visits are in order of arrival, and each says rightly whether its cat is allowed.
+  claim every at in 1..@log.visits.size { @log.visits[at - 1].arrived <= @log.visits[at].arrived }
+  claim every visit in @log.visits { visit.arrived <= visit.last_seen <= @reader.last_read }
+  claim every visit in @log.visits { visit.is_allowed == @presence.allowed.has(visit.cat) }
+
+  // No method, even one that's added later, loses a visit without counting it.
+  claim every pub method {
+    @log.visits.size + @log.dropped >= old @log.visits.size + old @log.dropped
+  }
+
+// The rules are claimed of `step`, so nothing else may reach the hardware.
+claim never uses Antenna except [Feeder.step]
+claim never uses Motor except [Feeder.step]
+
 // The lid opens for any of the `allowed` cats, and for no others. Only the latest `max_visits`
 // visits are kept.
 pub fn Feeder.new(take allowed: List<Identity>, max_visits: Capacity = 256) -> Feeder {
