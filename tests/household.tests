@@ -1,11 +1,12 @@
 // Puts the feeder through generated households, and judges it by what's really in the kitchen,
 // and not by what the driver believes.
 
-import feeder { Feeder, Identity }
-import ../hardware { Antenna, Motion, Motor, Setting }
+import feeder { Feeder, Identity, Visit }
+import ../hardware { Antenna, Motion, Motor, Setting, read_time }
 import ../simulator { Board, Bowl, Cat, Obstacle, Percent }
 
 const miso = Identity { number: 0x0ca7_f00d }
+const tofu = Identity { number: 0x70f0_0001 }
 const bandit = Identity { number: 0x0ca7_f00c }
 
 table Spot | distance_mm: Size {
@@ -16,9 +17,11 @@ table Spot | distance_mm: Size {
   eating   | 60
 }
 
-// The kitchen stays like this for up to five seconds.
+// The kitchen stays like this for up to five seconds. Miso and Tofu are both allowed, and take
+// turns as the dieter.
 data Scene {
-  miso: Spot = :away,
+  dieter: Spot = :away,
+  is_tofu: Bool = false,
   bandit: Spot = :away,
   best_setting: Setting = 20,
   head_under_lid: Percent? = none,
@@ -26,59 +29,142 @@ data Scene {
   fiftieths: u8 = 255,
 }
 
+fn Scene.dieter_tag(self) -> Identity {
+  if @is_tofu { tofu } else { miso }
+}
+
+fn Scene.is_near(self, cat: Identity) -> Bool {
+  (cat == @dieter_tag() and @dieter != :away) or (cat == bandit and @bandit != :away)
+}
+
+// The cat that has the bowl to herself, whose tag every read should find.
+fn Scene.sole_eater(self) -> Identity? {
+  match (@dieter == :eating, @bandit == :eating) {
+    (true, false) => @dieter_tag()
+    (false, true) => bandit
+    else => none
+  }
+}
+
+// How things really stood at one of the driver's steps.
+data Snapshot { time: Duration, scene: Scene, is_lid_shut: Bool }
+
 type Household {
   board: Board,
-  driver: Feeder = Feeder.new([miso]),
-  miso_last_near: Duration = -1h,
-  miso_last_unclear: Duration = 0s,
+
+  // If it slips, an obstacle holds the lid without a load that the driver could feel.
+  is_clutch_slipping: Bool = false,
+  driver: Feeder = Feeder.new([miso, tofu]),
+  dieter_last_near: Duration = -1h,
+  dieter_last_unclear: Duration = 0s,
+  motion_began: Duration = 0s,
+  history: List<Snapshot> = [],
 }
 
 fn Household.play(edit self, scene: Scene) {
   @board.bowl = Bowl { best_setting: scene.best_setting, best_level: 800 }
   @board.cats = [
-    Cat { tag: miso, distance_mm: scene.miso.distance_mm },
+    Cat { tag: scene.dieter_tag(), distance_mm: scene.dieter.distance_mm },
     Cat { tag: bandit, distance_mm: scene.bandit.distance_mm },
   ]
 
-  @board.lid.under = scene.head_under_lid.map(percent_open => Obstacle { percent_open })
-  @board.lid.on_top = scene.paw_on_lid.map(percent_open => Obstacle { percent_open })
+  load_grams: u16 = if @is_clutch_slipping { 100 } else { 400 }
+  @board.lid.under = scene.head_under_lid.map(percent_open => Obstacle { percent_open, load_grams })
+  @board.lid.on_top = scene.paw_on_lid.map(percent_open => Obstacle { percent_open, load_grams })
 
-  end = @board.now + 20ms * scene.fiftieths
+  start = @board.now
+  end = start + 20ms * scene.fiftieths
+  var reads_started = 0
   while @board.now < end {
-    now = @board.now
-    before = @board.lid.motion
+    (now, before, antenna_time) = (@board.now, @board.lid.motion, @board.antenna_time)
     wake_time = with Antenna, Motor = edit @board { @driver.step(now) }
+    if @board.antenna_time - antenna_time >= read_time { reads_started += 1 }
+    @history.push(Snapshot { time: now, scene, is_lid_shut: @board.lid.position() == :shut })
     @judge(scene, before)
     @board.wait_until(min(wake_time, end))
+  }
+
+  // The last read may still be running, so it takes three to be sure of two.
+  if reads_started >= 3 and scene.sole_eater() is some(cat) {
+    expect @driver.visits().any(visit => visit.cat == cat and visit.last_seen >= start)
   }
 }
 
 fn Household.judge(edit self, scene: Scene, before: Motion) {
   now = @board.now
-  if scene.miso != :away { @miso_last_near = now }
-  is_miso_clear = scene.miso == :eating and scene.bandit != :eating
-  if not is_miso_clear { @miso_last_unclear = now }
+  if scene.dieter != :away { @dieter_last_near = now }
+  if scene.sole_eater() != scene.dieter_tag() { @dieter_last_unclear = now }
 
-  // A resting lid only opens with Miso there, and doesn't close while she's eating undisturbed.
+  // A resting lid only opens with a dieter there, and doesn't close while she's eating undisturbed.
   motion = @board.lid.motion
-  if before == :stopped and motion == :opening { expect now - @miso_last_near <= 300ms }
-  if before != :closing and motion == :closing { expect now - @miso_last_unclear <= 300ms }
+  if before == :stopped and motion == :opening { expect now - @dieter_last_near <= 300ms }
+  if before != :closing and motion == :closing { expect now - @dieter_last_unclear <= 300ms }
 
-  // The motor never presses on a head for long, nor strains against a paw.
-  expect @board.lid.longest_pinch <= 13ms and @board.lid.longest_push <= 113ms
+  // The motor never runs one way for over two seconds, plus a wait and the probes of two steps.
+  if before != :stopped { expect now - @motion_began <= 2016ms }
+  if motion != before { @motion_began = now }
+
+  // If it can feel them, it never presses on a head for long, nor strains against a paw.
+  if not @is_clutch_slipping {
+    expect @board.lid.longest_pinch <= 13ms and @board.lid.longest_push <= 113ms
+  }
+
   expect @board.antenna_time <= (now + 250ms) / 6
 }
 
-test "no household hurts a cat, feeds the thief or wedges the feeder" (
+// How things stood during the reads that began from `first` to `last`.
+fn Household.during_reads(self, first: Duration, last: Duration) -> List<Snapshot> {
+  @history.filter(snapshot => first <= snapshot.time <= last + 40ms)
+}
+
+fn Household.judge_visit(self, visit: Visit) {
+  expect visit.is_allowed == (visit.cat != bandit)
+  for time in [visit.arrived, visit.last_seen] {
+    snapshots = @during_reads(time, time)
+    expect snapshots.any(snapshot => snapshot.scene.is_near(visit.cat))
+    if snapshots.all(snapshot => not snapshot.is_lid_shut) { expect visit.found_lid_open }
+  }
+
+  if @during_reads(visit.arrived, visit.last_seen).all(snapshot => snapshot.is_lid_shut) {
+    expect not visit.found_lid_open
+  }
+}
+
+// Plays the scenes, and then checks that the feeder still works for each cat.
+fn Household.live_through(edit self, scenes: [Scene]) {
+  for scene in scenes.first_items(12) { @play(scene) }
+
+  for (scene, is_fed) in [
+    (Scene { dieter: :eating }, true),
+    (Scene { bandit: :eating }, false),
+    (Scene { dieter: :eating, is_tofu: true }, true),
+  ] {
+    for _ in 0..2 { @play(Scene {}) }
+    expect @board.lid.position() == :shut
+    start = @board.now
+    @play(scene)
+    expect @board.lid.position() == if is_fed { :open } else { :shut }
+
+    visit = @driver.visits().last() else panic("no visit was listed")
+    expect visit.cat == scene.sole_eater() and visit.found_lid_open == is_fed
+    expect start - 40ms <= visit.arrived <= start + 500ms
+  }
+
+  for visit in @driver.visits() { @judge_visit(visit) }
+}
+
+test "no household hurts a cat, feeds the thief, wedges the feeder or spoils the visits" (
   scenes: List<Scene>,
   seed: u8,
 ) {
   var home = Household { board: Board(seed) }
-  for scene in scenes.first_items(12) { home.play(scene) }
+  home.live_through(scenes)
+}
 
-  for _ in 0..2 { home.play(Scene {}) }
-  expect home.board.lid.position() == :shut
-  home.play(Scene { miso: :eating })
-  expect home.board.lid.position() == :open
-  expect home.driver.visits().all(visit => visit.cat == miso or visit.cat == bandit)
+test "nor does one with a slipping clutch, where the lid can only go by the time" (
+  scenes: List<Scene>,
+  seed: u8,
+) {
+  var home = Household { board: Board(seed), is_clutch_slipping: true }
+  home.live_through(scenes)
 }
