@@ -61,12 +61,55 @@ pub fn Identity.frame(self) -> [Bool; frame_chips] {
 
 fn crc(number: u32) -> u32 {
   claim result < 1 << 24
+  claim result == remainder_from(number, 0)
 
   var remainder = crc_start
   for at in reverse 0..32 {
+    invariant remainder == remainder_from(number, at)
+
     carry = ((remainder >> 23) ^ (number >> at)) & 1
     remainder = ((remainder <<% 1) ^ (carry * crc_polynomial)) & 0xff_ffff
   }
 
   remainder
+}
+
+// Flipping some of an identity's bits flips the same bits of its payload, whatever the identity.
+// So the distance between payloads, which the tests measure around one tag, holds around them all.
+pub proof fn flips_are_alike(a: u32, b: u32, flips: u32) {
+  claim (Identity { number: a }.payload() ^ Identity { number: a ^ flips }.payload())
+    == (Identity { number: b }.payload() ^ Identity { number: b ^ flips }.payload())
+
+  remainders_flip_alike(a, b, flips, 0)
+  joined_flip(a, flips, remainder_from(a, 0), remainder_from(a ^ flips, 0))
+  joined_flip(b, flips, remainder_from(b, 0), remainder_from(b ^ flips, 0))
+}
+
+// An identity and its CRC lie side by side in a payload, so their flips do too.
+proof fn joined_flip(number: u32, flips: u32, check: u32, flipped_check: u32) {
+  require check < 1 << 24 and flipped_check < 1 << 24
+
+  claim (((u64(number) << 24) | u64(check)) ^ ((u64(number ^ flips) << 24) | u64(flipped_check)))
+    == ((u64(flips) << 24) | u64(check ^ flipped_check))
+}
+
+proof fn remainders_flip_alike(a: u32, b: u32, flips: u32, at: Int) {
+  require 0 <= at <= 32
+
+  claim (remainder_from(a, at) ^ remainder_from(a ^ flips, at))
+    == (remainder_from(b, at) ^ remainder_from(b ^ flips, at))
+  decreases 32 - at
+
+  if at < 32 { remainders_flip_alike(a, b, flips, at + 1) }
+}
+
+// What's left after long division has taken in a number's bits, from the highest down to bit `at`.
+spec fn remainder_from(number: u32, at: Int) -> u32 {
+  claim result < 1 << 24
+  decreases 32 - at
+
+  if not (0 <= at < 32) { return 0xab_cdef }
+  before = remainder_from(number, at + 1)
+  doubled = (before <<% 1) & 0xff_ffff
+  if ((before >> 23) & 1) == ((number >> at) & 1) { doubled } else { doubled ^ 0x5d_6dcb }
 }

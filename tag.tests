@@ -30,7 +30,7 @@ fn nearest_payload(number: u32, below: Int, flips: Int) -> Int {
   nearest
 }
 
-// A CRC is linear, so what holds for one identity holds for all of them.
+// By `flips_are_alike`, what holds for one identity holds for all of them.
 test "it takes at least six wrong bits to turn one tag into another" {
   expect nearest_payload(miso.number, 32, 5) >= 6
 }
