@@ -65,6 +65,7 @@ fn crc(number: u32) -> u32 {
 
   var remainder = crc_start
   for at in reverse 0..32 {
+    // Each pass is one more step of the long division.
     invariant remainder == remainder_from(number, at)
 
     carry = ((remainder >> 23) ^ (number >> at)) & 1
