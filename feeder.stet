@@ -42,6 +42,22 @@ pub type Feeder {
     @log.visits.size + @log.dropped >= old @log.visits.size + old @log.dropped
   }
 
+  claim every pub method {
+    @dropped_visits() > (old self).dropped_visits() or every earlier in (old self).visits() {
+      any visit in @visits() {
+        visit.cat == earlier.cat and visit.arrived == earlier.arrived
+      }
+    }
+  }
+
+  // Nor can one make up a read, or forget that a read or the motor is running.
+  claim every pub method {
+    Reader.step called
+      or (identical(@reader, old @reader)
+        and identical(@lid, old @lid)
+        and @presence.recent == old @presence.recent)
+  }
+
 // The rules are claimed of `step`, so nothing else may reach the hardware.
 claim never uses Antenna except [Feeder.step]
 claim never uses Motor except [Feeder.step]
@@ -132,13 +148,7 @@ pub fn Feeder.step(edit self, now: Duration) -> Duration uses hardware.Antenna, 
     identical(@log, old @log)
   }
 
-  // In the owner's terms, no visit goes missing uncounted, and nobody is let in unlisted.
-  claim @dropped_visits() > (old self).dropped_visits() or every earlier in (old self).visits() {
-    any visit in @visits() {
-      visit.cat == earlier.cat and visit.arrived == earlier.arrived
-    }
-  }
-
+  // The owner can see each cat that the lid was asked to open for, and when it last backed away.
   claim Lid.step(demand: :open) never called or any visit in @visits() {
     @presence.allowed.has(visit.cat) and now - visit.last_seen <= 3s
   }
