@@ -9,7 +9,10 @@
   lid reverses for anyone, and keeps trying to close.
 - **Both cats at the bowl.** The spec doesn't let the lid close on the allowed cat, so it stays open
   while she is detected, whoever else is there. If the other tag drowns hers out for three seconds,
-  she counts as gone, and the lid starts closing and relies on reversing.
+  she counts as gone, and the lid starts closing and relies on reversing. That goes for two allowed
+  cats too: if they're equally near the antenna, neither is read, and the lid shuts until one moves.
+- **When a cat counts as identified.** Rule 7 is taken to need two valid reads within three seconds,
+  as the lid does. So a cat that runs past, and is read only once, isn't listed.
 
 ## Rules that must always hold
 1. The lid opens only after two valid reads of exactly the same allowed identity, or to back away
@@ -31,4 +34,6 @@
 - Even if no probe notices anything, there's a read every 30 seconds, or every 2 seconds if a tag
   was heard in the last 10.
 - A cat that isn't seen for over ten seconds starts a new visit. An animal with no tag isn't listed.
+- A read that's collected over three seconds late doesn't move the lid, but still counts for a visit.
+- A full list drops its oldest visit even if that's still going on, and the cat then starts a new one.
 - Visits are kept in memory, and are timed from start-up.

@@ -45,20 +45,40 @@ For a board of your own, provide the `Antenna` and `Motor` ports in hardware.ste
 Four times a second, a 200 µs probe measures the antenna's voltage. If that has changed, the driver climbs through the 64 capacitor settings to the new peak, and then reads for 35 ms. A read holds two frames of the tag's signal, which tag.stet describes: a sync mark, a 32-bit identity and a 24-bit CRC. The decoder lays the two frames over each other, so that jitter and false pulses are outvoted, and takes about a microsecond on a desktop processor. Only the list of visits grows on the heap.
 
 ## What's proved
-These hold whatever the board answers, and however early or late the steps come.
-- The lid starts opening only on a second valid read of the same allowed identity within three seconds, or to back away from something that it was closing on. The two reads are separate captures, and a read is only valid if its CRC matches.
-- The lid starts closing only when the last twelve reads have all found no allowed cat.
-- A closing lid reverses in the same step that senses over 150 g against it, or finds that it's still not shut after two seconds. While the lid moves, the driver asks for a step every 10 ms.
-- When the reads call for it, a resting lid does move, unless it met resistance in the last three seconds.
-- No tuning or probing runs between the start of a read and its finish.
-- The antenna is used in rounds that start at least 250 ms apart, with at most 14 probes and one read in each. With the times in hardware.stet, that's about 15% at the most.
+These hold whatever the board answers, and however early or late the steps come. They're about the driver's calls to the board, so they stop at the ports in hardware.stet: that the board keeps to its times, and that its sensors tell the truth, is assumed. Of the driver's calls, only `step` can reach the hardware.
+
+**The lid**
+- It starts opening only on a second valid read of the same allowed identity within three seconds, or to back away from something that it was closing on. The two reads are separate captures, each decoded from just the edges that the board gave, and a read is only valid if its CRC matches.
+- It starts closing only when the last twelve reads have all found no allowed cat.
+- A closing lid reverses in the same step that senses over 150 g against it, or finds that it's still not shut after two seconds, or has two reads of an allowed cat.
+- An opening lid stops in the same step that senses over 150 g after its first 100 ms, or finds that it's still not open after two seconds. So no step leaves the motor running one way for over two seconds. `last_blocked()` gives the latest such resistance, in either direction.
+- Otherwise a moving lid goes on until it's sensed at the end, and stops there. While it moves, the driver asks for a step every 10 ms.
+- When the reads call for it, a resting lid does move, unless it's already there or met resistance in the last three seconds.
+
+**The antenna**
+- No tuning or probing runs between the start of a read and its finish. A read starts on the setting that tuning has just found, and isn't finished before it has had its time.
+- The antenna is used in rounds that start at least 250 ms apart, with at most 14 probes and one read in each. With the times in hardware.stet, that's at most 38 ms a round, or 15.2%.
+- `step` asks to be called when the next round or the end of a read is due, and then does that work.
+- A round always reads if the lid was last sensed not to be shut, if an allowed cat is in the last twelve reads, or if the last read was 30 seconds ago (2 seconds, if a tag was heard in the last 10).
 - If the antenna has a single peak and the probes have no noise, tuning ends exactly on that peak.
+
+**The visits**
+- A valid read is a sighting if one of the eleven reads before it found the same cat, at most three seconds earlier. Each sighting extends her latest visit, if she was seen in the last ten seconds, and otherwise starts one. Nothing else adds to the list.
+- The visits are in order of arrival. Each says whether its cat is allowed, and whether the lid was last sensed to be open, even partly, at any of its sightings.
+- A visit only leaves the list when it's the oldest and a new one needs its room, and then `dropped_visits()` counts it.
+
+**The rest**
+- The CRC is the remainder of a long division, and flipping bits of an identity flips the same bits of the payload for every identity.
 - No index or sum in the driver can panic, apart from the count of dropped visits at 2^56.
 
+## What's checked at run time
+`step` panics if `now` goes backward, or if the board reports more edges than the buffer holds.
+
 ## What's only tested
-- That the decoder recovers the bits that a tag sent, from clean, jittered, weak and colliding signals, that the CRC is worked out rightly, and that it takes six wrong bits to turn one identity into another.
-- That a cat is noticed, read and fed, even from a steel bowl or with noisy tuning, and that the lid stops at each end and shuts after her. Generated households check this, and the rules above, against where the cats really are.
-- That an idle antenna is on for about 0.2% of the time.
-- The list of visits.
+- That the decoder recovers the bits that a tag sent, from clean, jittered, weak and colliding signals, and the layout of a frame.
+- That it takes six wrong bits to turn one identity into another. The test tries every change of up to five bits to one identity, and the proof about the CRC carries that to the rest.
+- That the probes notice an animal, that eight reads follow, and that tuning copes with noise and a steel bowl.
+- That all this adds up: an allowed cat is fed, the lid shuts after her, and the visits say who really came. Generated households check that against where the cats and the lid really are, with two allowed cats, a thief, obstacles and a slipping clutch.
+- That the antenna doesn't read without a reason, so that an idle one is on for about 0.2% of the time.
 
 All of this ran on the simulator, and none on real hardware.
