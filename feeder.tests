@@ -205,6 +205,15 @@ test "a cat whose second read is collected late is listed, though the lid doesn'
   expect kitchen.feeder.visits().map(visit => (visit.cat, visit.arrived)) == [(cat, 250ms)]
 }
 
+test "she's listed even if she has left by then" {
+  var kitchen = Kitchen {}
+  kitchen.run(287ms, [Cat { tag: bandit }])
+  kitchen.board.cats = []
+  kitchen.board.wait_until(4s)
+  kitchen.run(1s)
+  expect kitchen.feeder.visits().map(visit => (visit.cat, visit.arrived)) == [(bandit, 250ms)]
+}
+
 test "the owner is told when visits were dropped" {
   var kitchen = Kitchen { feeder: Feeder.new([miso], max_visits: 2) }
   for _ in 0..5 {
