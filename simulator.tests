@@ -41,6 +41,24 @@ test "a tag fades out with distance" {
   expect board.count_reads() == expected
 }
 
+test "a read hears what was there while the field was on, however late it's collected" (
+  during: Identity?,
+  afterward: Identity?,
+  later_bowl: Bowl,
+  delay_ms: u16,
+) {
+  var board = Board(), edges = [u16(0); max_edges]
+  board.cats = [Cat { tag: during }]
+  board.retune()
+  board.start_read()
+  board.wait_until(board.now + read_time)
+
+  (board.cats, board.bowl) = ([Cat { tag: afterward }], later_bowl)
+  board.wait_until(board.now + Duration.from_ms(delay_ms))
+  count = board.finish_read(edit edges)
+  expect decoder.decode(edges[..count]) == during
+}
+
 test "an animal lowers a probe's level before its tag could be read" {
   var board = Board()
   board.retune()
