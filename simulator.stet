@@ -37,6 +37,9 @@ pub const steel_bowl: Bowl = Bowl { best_setting: 43, best_level: 700 }
 // A cat eats at about 60 mm from the antenna. Her tag fades out between 130 and 170 mm.
 pub data Cat { tag: Identity?, distance_mm: Size = 60 }
 
+// A read that hasn't been collected yet. It hears the tags as they were when it began.
+type Capture { ends: Duration, signals: List<Signal> }
+
 pub type Board {
   pub bowl: Bowl = plastic_bowl,
   pub cats: List<Cat> = [],
@@ -46,7 +49,7 @@ pub type Board {
 
   // How long the field has been on, in all.
   pub readonly antenna_time: Duration = 0s,
-  read_started: Duration? = none,
+  capture: Capture? = none,
   rng: random.Rng,
 }
 
@@ -77,12 +80,12 @@ pub Board is Motor {
 
 pub Board is Antenna {
   fn tune(edit self, setting: Setting) {
-    if @read_started is not none { panic("the antenna was tuned during a read") }
+    if @capture is not none { panic("the antenna was tuned during a read") }
     @setting = setting
   }
 
   fn probe(edit self) -> Level {
-    if @read_started is not none { panic("the antenna was probed during a read") }
+    if @capture is not none { panic("the antenna was probed during a read") }
     @antenna_time += probe_time
     @wait_until(@now + probe_time)
     level = @gain() * F64(@bowl.best_level) * (1.0 - body_absorption * @bodies())
@@ -90,26 +93,27 @@ pub Board is Antenna {
   }
 
   fn start_read(edit self) {
-    if @read_started is not none { panic("a read was started during a read") }
-    @read_started = @now
+    if @capture is not none { panic("a read was started during a read") }
+    @capture = Capture { ends: @now + read_time, signals: @signals() }
     @antenna_time += read_time
   }
 
   fn finish_read(edit self, edit edges: [u16; max_edges]) -> Size {
-    started = @read_started.take() else panic("no read was running")
-    if @now < started + read_time { panic("a read was cut short") }
-
-    // The loss counts twice: once for the power going out, and once for the signal coming back.
-    efficiency = @gain() * F64(@bowl.best_level) / 1023.0
-    signals = @cats.filter_map(cat => {
-      Signal {
-        sender: try cat.tag,
-        strength: closest_strength * (efficiency * coupling(cat)).powi(2),
-      }
-    })
-
-    receiver.capture(signals, edit @rng, edit edges)
+    capture = @capture.take() else panic("no read was running")
+    if @now < capture.ends { panic("a read was cut short") }
+    receiver.capture(capture.signals, edit @rng, edit edges)
   }
+}
+
+fn Board.signals(self) -> List<Signal> {
+  // The loss counts twice: once for the power going out, and once for the signal coming back.
+  efficiency = @gain() * F64(@bowl.best_level) / 1023.0
+  @cats.filter_map(cat => {
+    Signal {
+      sender: try cat.tag,
+      strength: closest_strength * (efficiency * coupling(cat)).powi(2),
+    }
+  })
 }
 
 // How much of the field reaches a cat, from 0 to 1.
