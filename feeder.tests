@@ -133,6 +133,25 @@ test "nor does a program that stalls for an hour, even during a read" {
   kitchen.expect_lid_stays(100, 10s, [Cat { tag: miso }])
 }
 
+// The board panics if it's tuned or probed during a read.
+test "a restart in the middle of a read leaves the antenna alone until that's over" {
+  var kitchen = kitchen_with_open_lid()
+  kitchen.run(10ms, [Cat { tag: miso }])
+  kitchen.feeder = Feeder.new([miso, tofu])
+  kitchen.expect_lid_stays(100, 10s, [Cat { tag: tofu }])
+}
+
+test "a restart while the lid is closing doesn't leave it pressing on a cat" {
+  var kitchen = kitchen_with_open_lid()
+  kitchen.board.lid.under = Obstacle { percent_open: 40 }
+  kitchen.run(3100ms)
+  expect kitchen.board.lid.motion == :closing
+
+  kitchen.feeder = Feeder.new([miso])
+  kitchen.run(10s)
+  expect kitchen.board.lid.longest_pinch <= 13ms
+}
+
 test "the owner sees who came, when, and whether the lid was open" {
   var kitchen = Kitchen {}
   kitchen.run(10s)
