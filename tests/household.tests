@@ -18,8 +18,9 @@ table Spot | distance_mm: Size {
 }
 
 // The kitchen stays like this for up to five seconds. Miso and Tofu are both allowed, and take
-// turns as the dieter.
+// turns as the dieter. A scene may begin with a new driver, whatever the old one was doing.
 data Scene {
+  has_new_driver: Bool = false,
   dieter: Spot = :away,
   is_tofu: Bool = false,
   bandit: Spot = :away,
@@ -62,6 +63,7 @@ type Household {
 }
 
 fn Household.play(edit self, scene: Scene) {
+  if scene.has_new_driver { @driver = Feeder.new([miso, tofu]) }
   @board.bowl = Bowl { best_setting: scene.best_setting, best_level: 800 }
   @board.cats = [
     Cat { tag: scene.dieter_tag(), distance_mm: scene.dieter.distance_mm },
