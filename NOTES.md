@@ -19,7 +19,7 @@
    from something that it was closing on.
 2. The lid never starts closing while an allowed cat is still detected.
 3. A closing lid reverses as soon as its motor meets resistance.
-4. Tuning never runs during a read.
+4. Tuning never runs during a read, even one that an earlier driver started.
 5. The antenna is off most of the time, whatever the cats do.
 6. An allowed cat gets her food, even from a metal bowl, and the lid shuts after she leaves.
 7. Every cat that is identified is in the list of visits, and no visit is dropped silently.
@@ -30,6 +30,7 @@
   has started closing.
 - After resistance, the lid waits three seconds from when it met it, and then tries again, without
   limit. In the first 100 ms of opening, load is ignored, so that it can pull free.
+- A new driver stops the motor at its first step, and leaves the antenna alone for 250 ms.
 - A lid that's pried open, or is open at start-up, is closed by the usual rule.
 - Even if no probe notices anything, there's a read every 30 seconds, or every 2 seconds if a tag
   was heard in the last 10.

@@ -63,7 +63,7 @@ claim never uses Antenna except [Feeder.step]
 claim never uses Motor except [Feeder.step]
 
 // The lid opens for any of the `allowed` cats, and for no others. Only the latest `max_visits`
-// visits are kept.
+// visits are kept. The new driver may take over a board from another at any time.
 pub fn Feeder.new(take allowed: List<Identity>, max_visits: Capacity = 256) -> Feeder {
   claim result.presence.allowed == old allowed
   claim every slot in result.presence.recent { slot is none }

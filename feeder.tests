@@ -54,7 +54,7 @@ test "with no allowed cats, the lid stays shut" {
 
 test "one read of Miso as she runs past isn't enough" {
   var kitchen = Kitchen {}
-  kitchen.expect_lid_stays(0, 200ms, [Cat { tag: miso }])
+  kitchen.expect_lid_stays(0, 400ms, [Cat { tag: miso }])
   expect kitchen.feeder.presence.hears_allowed_cat()
   kitchen.expect_lid_stays(0, 10s, [Cat { tag: bandit }])
   expect kitchen.feeder.visits().map(visit => visit.cat) == [bandit]
@@ -64,9 +64,9 @@ test "one read of a cat that no probe noticed is followed up in the next round" 
   var kitchen = Kitchen {}
   kitchen.run(10s, [Cat { tag: none }])
 
-  // Her tag comes into range without her moving, so the check at 31.75 s is the first to hear it.
-  kitchen.expect_lid_stays(0, 22s, [Cat { tag: miso }])
-  kitchen.run(50ms, [Cat { tag: miso }])
+  // Her tag comes into range without her moving, so the check at 32 s is the first to hear it.
+  kitchen.expect_lid_stays(0, 22.2s, [Cat { tag: miso }])
+  kitchen.run(100ms, [Cat { tag: miso }])
   expect kitchen.board.lid.motion == :opening
 }
 
@@ -217,20 +217,20 @@ test "a thief is still listed after the lid has met resistance" {
 test "a cat whose second read is collected late is listed, though the lid doesn't open" {
   var kitchen = Kitchen {}
   cat = each(miso, bandit)
-  kitchen.run(260ms, [Cat { tag: cat }])
+  kitchen.run(510ms, [Cat { tag: cat }])
   kitchen.board.wait_until(each(4s, 1h))
   kitchen.run(1us, [Cat { tag: cat }])
   kitchen.expect_lid_stays(0, 10s)
-  expect kitchen.feeder.visits().map(visit => (visit.cat, visit.arrived)) == [(cat, 250ms)]
+  expect kitchen.feeder.visits().map(visit => (visit.cat, visit.arrived)) == [(cat, 500ms)]
 }
 
 test "she's listed even if she has left by then" {
   var kitchen = Kitchen {}
-  kitchen.run(287ms, [Cat { tag: bandit }])
+  kitchen.run(537ms, [Cat { tag: bandit }])
   kitchen.board.cats = []
   kitchen.board.wait_until(4s)
   kitchen.run(1s)
-  expect kitchen.feeder.visits().map(visit => (visit.cat, visit.arrived)) == [(bandit, 250ms)]
+  expect kitchen.feeder.visits().map(visit => (visit.cat, visit.arrived)) == [(bandit, 500ms)]
 }
 
 test "the owner is told when visits were dropped" {
@@ -245,6 +245,7 @@ test "the owner is told when visits were dropped" {
 
 test "by default, the latest 256 visits are kept" {
   var kitchen = Kitchen {}
+  kitchen.run(250ms)
   for number in 0..257 {
     kitchen.run(500ms, [Cat { tag: Identity { number: u32(number) } }])
     kitchen.run(250ms)

@@ -25,7 +25,7 @@ pub port Antenna {
   probe() -> Level
 
   // Turns the field on, and returns at once. The board turns it off after `read_time`, so that a
-  // stalled program can't leave it on.
+  // stalled program can't leave it on. If the driver is replaced, the read is never collected.
   start_read()
 
   // Ends the read, and returns how many edges it put in `edges`. Each is a time at which the
@@ -46,8 +46,8 @@ pub data Feedback { position: Position, load_grams: u16 }
 pub const max_load_grams = 150
 pub const max_travel_time = 2s
 
-// The motor has to be stopped when the driver starts.
 pub port Motor {
+  // The motor keeps this up until it's told otherwise.
   drive(motion: Motion)
   sense() -> Feedback
 }

@@ -37,7 +37,8 @@ pub const steel_bowl: Bowl = Bowl { best_setting: 43, best_level: 700 }
 // A cat eats at about 60 mm from the antenna. Her tag fades out between 130 and 170 mm.
 pub data Cat { tag: Identity?, distance_mm: Size = 60 }
 
-// A read that hasn't been collected yet. It hears the tags as they were when it began.
+// A read that hasn't been collected yet. It hears the tags as they were when it began, and is lost
+// at the next use of the antenna.
 type Capture { ends: Duration, signals: List<Signal> }
 
 pub type Board {
@@ -80,12 +81,14 @@ pub Board is Motor {
 
 pub Board is Antenna {
   fn tune(edit self, setting: Setting) {
-    if @capture is not none { panic("the antenna was tuned during a read") }
+    if @is_reading() { panic("the antenna was tuned during a read") }
+    @capture = none
     @setting = setting
   }
 
   fn probe(edit self) -> Level {
-    if @capture is not none { panic("the antenna was probed during a read") }
+    if @is_reading() { panic("the antenna was probed during a read") }
+    @capture = none
     @antenna_time += probe_time
     @wait_until(@now + probe_time)
     level = @gain() * F64(@bowl.best_level) * (1.0 - body_absorption * @bodies())
@@ -93,17 +96,19 @@ pub Board is Antenna {
   }
 
   fn start_read(edit self) {
-    if @capture is not none { panic("a read was started during a read") }
+    if @is_reading() { panic("a read was started during a read") }
     @capture = Capture { ends: @now + read_time, signals: @signals() }
     @antenna_time += read_time
   }
 
   fn finish_read(edit self, edit edges: [u16; max_edges]) -> Size {
-    capture = @capture.take() else panic("no read was running")
+    capture = @capture.take() else panic("there was no read to collect")
     if @now < capture.ends { panic("a read was cut short") }
     receiver.capture(capture.signals, edit @rng, edit edges)
   }
 }
+
+fn Board.is_reading(self) -> Bool { @capture is some(capture) and @now < capture.ends }
 
 fn Board.signals(self) -> List<Signal> {
   // The loss counts twice: once for the power going out, and once for the signal coming back.

@@ -22,10 +22,14 @@ pub type Lid {
 
   // When the motion last changed.
   pub readonly since: Duration = 0s,
+
+  // Until the first step, the motor may still be doing what an earlier driver told it to.
+  pub readonly is_first_step: Bool = true,
 }
+  claim if @is_first_step { @motion == :stopped }
 
 pub fn Lid.new() -> Lid {
-  claim result.motion == :stopped and result.last_blocked is none
+  claim result.motion == :stopped and result.last_blocked is none and result.is_first_step
 
   Lid {}
 }
@@ -36,9 +40,15 @@ pub fn Lid.wake_time(self, now: Duration) -> Duration? {
 }
 
 pub fn Lid.step(edit self, now: Duration, demand: Demand) {
-  // The motor is told of each change of motion, and of nothing else.
+  // The motor is told what to do at the first step and at each change, and at no other time.
   claim before Motor.drive(_) { Motor.drive never called }
-  claim if @motion == old @motion { Motor.drive never called } else { Motor.drive(@motion) called }
+  claim if old @is_first_step or @motion != old @motion {
+    Motor.drive(@motion) called
+  } else {
+    Motor.drive never called
+  }
+
+  claim not @is_first_step
   claim @since == if @motion == old @motion { old @since } else { now }
   claim before Motor.drive(motion) {
     match motion {
@@ -98,10 +108,9 @@ pub fn Lid.step(edit self, now: Duration, demand: Demand) {
     :stopped => @motion_from_rest(now, demand)
   }
 
-  if motion != @motion {
-    Motor.drive(motion)
-    (@motion, @since) = (motion, now)
-  }
+  if @is_first_step or motion != @motion { Motor.drive(motion) }
+  if motion != @motion { (@motion, @since) = (motion, now) }
+  @is_first_step = false
 }
 
 // A lid that's late has met something too, even if a slipping clutch keeps the load low.

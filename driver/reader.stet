@@ -29,6 +29,7 @@ const visit_check_span = 10s
 pub data Read { at: Duration, cat: Identity? }
 
 pub type Reader {
+  pub readonly is_first_round: Bool = true,
   pub readonly is_reading: Bool = false,
   pub readonly next_round: Duration = 0s,
   pub readonly last_read: Duration = 0s,
@@ -42,7 +43,7 @@ pub type Reader {
 
 pub fn Reader.new() -> Reader {
   claim not result.is_reading and result.next_round == 0s and result.last_read == 0s
-  claim result.reads_owed == 8
+  claim result.is_first_round and result.reads_owed == 8
 
   // A cat may be there already, and there's no baseline to show it.
   Reader { reads_owed: reads_after_movement }
@@ -73,9 +74,15 @@ pub fn Reader.step(edit self, now: Duration, must_read: Bool) -> Read? {
   // So with the times in hardware.stet, the field is on for at most 38 ms in each of them.
   claim probe_time * Antenna.probe.calls.size + read_time * Antenna.start_read.calls.size <= 38ms
 
-  // A round that's due always probes. It goes on to read if it's asked to, if something has moved
+  // The first round leaves the antenna alone, so all that holds after an earlier driver too.
+  claim before Antenna.tune(_) { now >= old @next_round and not old @is_first_round }
+  claim before Antenna.start_read() { not old @is_first_round }
+  claim @is_first_round == (old @is_first_round and (old @is_reading or now < old @next_round))
+
+  // Any other round that's due probes. It goes on to read if it's asked to, if something has moved
   // in this round or lately, or if a check is due.
-  claim Antenna.probe called == (not old @is_reading and now >= old @next_round)
+  claim Antenna.probe called
+    == (not old @is_first_round and not old @is_reading and now >= old @next_round)
   claim Antenna.probe never called
     or Antenna.start_read called
     or (not must_read
@@ -113,6 +120,13 @@ pub fn Reader.step(edit self, now: Duration, must_read: Bool) -> Read? {
 
 fn Reader.run_round(edit self, now: Duration, must_read: Bool) {
   @next_round = now + round_time
+
+  // The driver that this one replaces may have only just started a read.
+  if @is_first_round {
+    @is_first_round = false
+    return
+  }
+
   if (Antenna.probe() - @baseline).abs() > probe_noise { @reads_owed = reads_after_movement }
   if not (must_read or @reads_owed > 0 or @is_check_due(now)) { return }
 

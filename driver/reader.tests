@@ -25,10 +25,10 @@ fn settled_bench() -> Bench {
   bench
 }
 
-test "start-up is followed by eight reads, and then one every thirty seconds" {
+test "start-up is followed by an empty round, eight reads, and then one every thirty seconds" {
   var bench = Bench {}
-  expect bench.run(62s).map(read => read.at)
-    == [0s, 0.25s, 0.5s, 0.75s, 1s, 1.25s, 1.5s, 1.75s, 31.75s, 61.75s]
+  expect bench.run(63s).map(read => read.at)
+    == [0.25s, 0.5s, 0.75s, 1s, 1.25s, 1.5s, 1.75s, 2s, 32s, 62s]
 }
 
 test "an empty room costs a probe each round, and two reads a minute" {
@@ -88,7 +88,7 @@ test "those checks end ten seconds after her tag was last heard" {
 
 test "reading in every round keeps the antenna off for over four fifths of the time" {
   var bench = Bench {}
-  expect bench.run(1m, must_read: true).size == 240
+  expect bench.run(round_time + 1m, must_read: true).size == 240
   expect bench.board.antenna_time < 1m / 5
 }
 
