@@ -148,12 +148,20 @@ pub fn Feeder.step(edit self, now: Duration) -> Duration uses hardware.Antenna, 
     identical(@log, old @log)
   }
 
-  // The owner can see each cat that the lid was asked to open for, and when it last backed away.
+  // The owner can see each cat that the lid was asked to open for, and when it last met resistance.
   claim Lid.step(demand: :open) never called or any visit in @visits() {
     @presence.allowed.has(visit.cat) and now - visit.last_seen <= 3s
   }
 
-  claim if (old @lid).is_closing_on_something(now) { @last_blocked() == now }
+  claim if (old @lid).is_closing_on_something(now) or (old @lid).is_opening_on_something(now) {
+    @last_blocked() == now
+  } else {
+    @last_blocked() == (old self).last_blocked()
+  }
+
+  // The owner is only told of a dropped visit when the list is full, and of one at a time.
+  claim @dropped_visits() == (old self).dropped_visits()
+    or (@dropped_visits() == (old self).dropped_visits() + 1 and @visits().size == @log.capacity)
 
   // The caller sleeps until something is due, and no longer.
   claim result

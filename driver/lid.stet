@@ -141,7 +141,7 @@ pub spec fn Lid.is_closing_on_something(self, now: Duration) -> Bool {
 }
 
 // The same, of an opening lid that has had 100 ms to pull free.
-spec fn Lid.is_opening_on_something(self, now: Duration) -> Bool {
+pub spec fn Lid.is_opening_on_something(self, now: Duration) -> Bool {
   @motion == :opening
     and last Motor.sense returned feedback
     and feedback.position != :open
