@@ -37,7 +37,7 @@ pub type Reader {
 
   // The level after the last tuning. It doesn't follow later probes, or a cat could creep up.
   baseline: Level = 0,
-  reads_owed: Int = 0,
+  reads_owed: Size = 0,
   last_heard: Duration? = none,
 }
 
@@ -87,8 +87,27 @@ pub fn Reader.step(edit self, now: Duration, must_read: Bool) -> Read? {
     or Antenna.start_read called
     or (not must_read
       and every Antenna.probe() returned level { (level - old @baseline).abs() <= 5 }
-      and old @reads_owed <= 0
+      and old @reads_owed == 0
       and not (old self).has_waited_to_check(now))
+
+  // It reads for no other reason. A movement is good for eight reads, and is measured from the
+  // level that the last tuning found, so the antenna goes back to rest and a cat can't creep up.
+  claim Antenna.start_read never called
+    or must_read
+    or Reader.senses_movement returned true
+    or old @reads_owed > 0
+    or (old self).has_waited_to_check(now)
+
+  claim before Reader.senses_movement(given) { given.baseline == old @baseline }
+  claim @reads_owed
+    == if Reader.senses_movement returned true {
+      7
+    } else {
+      max(old @reads_owed - Antenna.start_read.calls.size, 0)
+    }
+
+  claim Antenna.start_read called or @baseline == old @baseline
+  claim every tuner.retune(_) returned peak { @baseline == peak.level }
 
   // A read runs on the setting that tuning has just found, and is collected once it's had its time.
   claim before Antenna.start_read() {
@@ -127,7 +146,7 @@ fn Reader.run_round(edit self, now: Duration, must_read: Bool) {
     return
   }
 
-  if (Antenna.probe() - @baseline).abs() > probe_noise { @reads_owed = reads_after_movement }
+  if @senses_movement() { @reads_owed = reads_after_movement }
   if not (must_read or @reads_owed > 0 or @is_check_due(now)) { return }
 
   peak = tuner.retune(@setting)
@@ -136,6 +155,12 @@ fn Reader.run_round(edit self, now: Duration, must_read: Bool) {
   @last_read = now
   @is_reading = true
   Antenna.start_read()
+}
+
+fn Reader.senses_movement(self) -> Bool {
+  claim last Antenna.probe returned level and result == ((level - @baseline).abs() > 5)
+
+  (Antenna.probe() - @baseline).abs() > probe_noise
 }
 
 fn Reader.is_check_due(self, now: Duration) -> Bool {
