@@ -1,11 +1,13 @@
 const miso = Identity { number: 0x0ca7_f00d }
 
 type FrameTime = Int where 0 <= it < frame_micros
+type PayloadBit = Int where 0 <= it < payload_bits
 type CaptureTime = u16 where it < capture_micros
 
 // The edges of a perfect signal, if the capture begins this far into a frame.
-fn clean_edges(sender: Identity, start: FrameTime) -> List<u16> {
-  chips = sender.frame()
+fn clean_edges(sender: Identity, start: FrameTime) -> List<u16> { edges_of(sender.frame(), start) }
+
+fn edges_of(chips: [Bool; frame_chips], start: FrameTime) -> List<u16> {
   var edges = List<u16>()
   for chip in 1..3 * frame_chips {
     time = chip * chip_micros - start
@@ -51,6 +53,40 @@ test "a pulse that one frame lost is taken from the other" {
   at = each(0..100)
   edges.remove_range(at, at + 2)
   expect decode(edges) == miso
+}
+
+test "a capture that's cut short is never read as another cat" (
+  sender: Identity,
+  start: FrameTime,
+  end: CaptureTime,
+) {
+  found = decode(clean_edges(sender, start).filter(edge => edge < end))
+  expect found is none or found == sender
+}
+
+// The misses are where the cut leaves the sync mark in one frame, and the data beside it in both.
+test "a capture that's cut short in its second frame is still read 99 times in 100" {
+  end = capture_micros - each(1000, 3000, 10_000, 16_000)
+  var misses = 0
+  for start in 0..16_000 by 16 {
+    if decode(clean_edges(miso, start).filter(edge => edge < end)) != miso { misses += 1 }
+  }
+
+  expect misses <= 10
+}
+
+test "a clear signal with one to five wrong bits, in the identity or the CRC, is nobody" (
+  sender: Identity,
+  start: FrameTime,
+  first: PayloadBit,
+  others: List<PayloadBit>,
+) {
+  var chips = sender.frame()
+  for bit in Set.of([first] + others.first_items(4)) {
+    chips.swap(sync_chips + 2 * bit, sync_chips + 2 * bit + 1)
+  }
+
+  expect decode(edges_of(chips, start)) is none
 }
 
 test "a silent antenna reads as nobody" {
