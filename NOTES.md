@@ -6,11 +6,20 @@
   back down only once the cat has gone.
 - **A housemate who blocks the closing lid.** Reversing opens the lid without two reads, and lets
   the thief at the food for as long as she stays in the way. Not pinching a cat comes first, so the
-  lid reverses for anyone, and keeps trying to close.
+  lid reverses for anyone, and keeps trying to close. It reverses all the way, so a claw in a lid
+  that's pried 1% open gets it fully opened with no allowed cat ever there. A crumb in the way does
+  the same after a meal, and keeps it over half open three quarters of the time. Should it back off
+  only a little? That would slow a thief, but could trap a head, since the board can't tell how far
+  open the lid is.
 - **Both cats at the bowl.** The spec doesn't let the lid close on the allowed cat, so it stays open
   while she is detected, whoever else is there. If the other tag drowns hers out for three seconds,
   she counts as gone, and the lid starts closing and relies on reversing. That goes for two allowed
   cats too: if they're equally near the antenna, neither is read, and the lid shuts until one moves.
+  In the simulator, a thief only has to be as near as she is, and within 2 mm of that he isn't listed
+  either. Should a signal that's there but unreadable hold the lid open? That would spare her in a
+  tie, but two thieves could then hold it open too.
+- **Filling the bowl.** A lid that's opened by hand starts closing within about half a second, and
+  no call holds it open. The spec has none, and one would open the lid without two reads.
 - **When a cat counts as identified.** Rule 7 is taken to need two valid reads within three seconds,
   as the lid does. So a cat that runs past, and is read only once, isn't listed.
 
@@ -30,8 +39,9 @@
   has started closing.
 - After resistance, the lid waits three seconds from when it met it, and then tries again, without
   limit. In the first 100 ms of opening, load is ignored, so that it can pull free.
-- A new driver stops the motor at its first step, and leaves the antenna alone for 250 ms.
-- A lid that's pried open, or is open at start-up, is closed by the usual rule.
+- A new driver stops the motor at its first step, wherever the lid is, even if it was backing away.
+  It leaves the antenna alone for 250 ms, and needs twelve reads of its own before it closes the lid.
+- A lid that's pried open is closed by the usual rule, and reads from before that count.
 - Even if no probe notices anything, there's a read every 30 seconds, or every 2 seconds if a tag
   was heard in the last 10.
 - A cat that isn't seen for over ten seconds starts a new visit. An animal with no tag isn't listed.

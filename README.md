@@ -20,7 +20,7 @@ fn main() {
 }
 ```
 
-For a board of your own, provide the `Antenna` and `Motor` ports in hardware.stet. Then call `step` with the time since start-up, sleep until the time that it returns, and repeat, as `Board.run` does. The lid is only watched during a step, so a real board needs a watchdog that stops the motor if the program dies.
+For a board of your own, provide the `Antenna` and `Motor` ports in hardware.stet. Then call `step` with the time since start-up, sleep until the time that it returns, and repeat, as `Board.run` does. The lid is only watched during a step, so a real board needs a watchdog that stops the motor if the program dies. To change the allowed cats, make a new `Feeder`, which can take over the board at any time. It starts with no visits.
 
 | Call | What it does |
 |-|-|
@@ -45,22 +45,24 @@ For a board of your own, provide the `Antenna` and `Motor` ports in hardware.ste
 Four times a second, a 200 µs probe measures the antenna's voltage. If that has changed, the driver climbs through the 64 capacitor settings to the new peak, and then reads for 35 ms. A read holds two frames of the tag's signal, which tag.stet describes: a sync mark, a 32-bit identity and a 24-bit CRC. The decoder lays the two frames over each other, so that jitter and false pulses are outvoted, and takes about a microsecond on a desktop processor. Only the list of visits grows on the heap.
 
 ## What's proved
-These hold whatever the board answers, and however early or late the steps come. They're about the driver's calls to the board, so they stop at the ports in hardware.stet: that the board keeps to its times, and that its sensors tell the truth, is assumed. Of the driver's calls, only `step` can reach the hardware.
+These hold whatever the board answers, and however early or late the steps come. They're about the driver's calls to the board, so they stop at the ports in hardware.stet: that the board keeps to its times, and that its sensors tell the truth, is assumed. Times are by the `now` that each step is given, and allow for nothing in a step but its probes, so a step that's held up partway can cut its read short. Of the driver's calls, only `step` can reach the hardware.
 
 **The lid**
-- It starts opening only on a second valid read of the same allowed identity within three seconds, or to back away from something that it was closing on. The two reads are separate captures, each decoded from just the edges that the board gave, and a read is only valid if its CRC matches.
-- It starts closing only when the last twelve reads have all found no allowed cat.
-- A closing lid reverses in the same step that senses over 150 g against it, or finds that it's still not shut after two seconds, or has two reads of an allowed cat.
+- It starts opening only on a second valid read of the same allowed identity within three seconds, or to back away from something that it was closing on. Backing away opens it fully, even if it was only pried ajar. The two reads are separate captures, each decoded from just the edges that the board gave, and a read is only valid if the bits that the decoder came up with pass the CRC. That those are the bits in the signal is only tested.
+- It starts closing only when the last twelve reads have all found no allowed cat. That doesn't mean that she has gone, since another tag can drown hers out.
+- A closing lid reverses in the same step that senses over 150 g against it short of shut, or finds that it's still not shut after two seconds, or has two reads of an allowed cat.
 - An opening lid stops in the same step that senses over 150 g after its first 100 ms, or finds that it's still not open after two seconds. So no step leaves the motor running one way for over two seconds. `last_blocked()` gives the latest such resistance, in either direction.
 - Otherwise a moving lid goes on until it's sensed at the end, and stops there. While it moves, the driver asks for a step every 10 ms.
 - When the reads call for it, a resting lid does move, unless it's already there or met resistance in the last three seconds.
+- A new driver's first step tells the motor what to do, whatever it was doing before.
 
 **The antenna**
 - No tuning or probing runs between the start of a read and its finish. A read starts on the setting that tuning has just found, and isn't finished before it has had its time.
 - The antenna is used in rounds that start at least 250 ms apart, with at most 14 probes and one read in each. With the times in hardware.stet, that's at most 38 ms a round, or 15.2%.
+- A new driver leaves the antenna alone in its first round, so a read that an earlier one started has time to end.
 - `step` asks to be called when the next round or the end of a read is due, and then does that work.
-- A round always reads if the lid was last sensed not to be shut, if an allowed cat is in the last twelve reads, or if the last read was 30 seconds ago (2 seconds, if a tag was heard in the last 10).
-- If the antenna has a single peak and the probes have no noise, tuning ends exactly on that peak.
+- Any later round reads if the lid was last sensed not to be shut, if an allowed cat is in the last twelve reads, or if the last read was 30 seconds ago (2 seconds, if a tag was heard in the last 10). It also reads if its probe is more than 5 away from the level that tuning last found, and so do the next seven rounds. No other round reads.
+- If the level rises at every setting up to one peak and falls at every setting after it, and the probes have no noise, tuning ends exactly on that peak. A curve with a flat stretch isn't covered.
 
 **The visits**
 - A valid read is a sighting if one of the eleven reads before it found the same cat, at most three seconds earlier. Each sighting extends her latest visit, if she was seen in the last ten seconds, and otherwise starts one. Nothing else adds to the list.
@@ -75,10 +77,10 @@ These hold whatever the board answers, and however early or late the steps come.
 `step` panics if `now` goes backward, or if the board reports more edges than the buffer holds.
 
 ## What's only tested
-- That the decoder recovers the bits that a tag sent, from clean, jittered, weak and colliding signals, and the layout of a frame.
+- That the decoder recovers the bits that a tag sent, from clean, jittered, weak, colliding and shortened signals, the layout of a frame, and that a read is long enough for two frames.
 - That it takes six wrong bits to turn one identity into another. The test tries every change of up to five bits to one identity, and the proof about the CRC carries that to the rest.
-- That the probes notice an animal, that eight reads follow, and that tuning copes with noise and a steel bowl.
-- That all this adds up: an allowed cat is fed, the lid shuts after her, and the visits say who really came. Generated households check that against where the cats and the lid really are, with two allowed cats, a thief, obstacles and a slipping clutch.
-- That the antenna doesn't read without a reason, so that an idle one is on for about 0.2% of the time.
+- That the probes notice an animal, and that tuning copes with noise, the flat tails of a real resonance and a steel bowl.
+- That all this adds up: an allowed cat is fed, the lid shuts after her, and the visits say who really came. Generated households check that against where the cats and the lid really are, with two allowed cats, a thief, obstacles, a slipping clutch and restarts.
+- That noise isn't taken for movement, so that an idle antenna is on for about 0.2% of the time.
 
 All of this ran on the simulator, and none on real hardware.

@@ -18,7 +18,8 @@ pub const read_time: Duration = 2ms + capture_time
 pub const max_edges = decoder.max_edges
 
 pub port Antenna {
-  // Switches the capacitors, which would ruin a read that was running.
+  // Switches the capacitors, which would ruin a read that was running, and returns at once. The
+  // driver allows no time for this, so any settling has to fit in `probe_time`.
   tune(setting: Setting)
 
   // Turns the field on for `probe_time`, and returns once it's off again.
