@@ -61,7 +61,7 @@ These hold whatever the board answers, and however early or late the steps come.
 - The antenna is used in rounds that start at least 250 ms apart, with at most 14 probes and one read in each. With the times in hardware.stet, that's at most 38 ms a round, or 15.2%.
 - A new driver leaves the antenna alone in its first round, so a read that an earlier one started has time to end.
 - `step` asks to be called when the next round or the end of a read is due, and then does that work.
-- Any later round reads if the lid was last sensed not to be shut, if an allowed cat is in the last twelve reads, or if the last read was 30 seconds ago (2 seconds, if a tag was heard in the last 10). It also reads if its probe is more than 5 away from the level that tuning last found, and so do the next seven rounds. No other round reads.
+- Any later round reads if the lid was last sensed not to be shut, if an allowed cat is in the last twelve reads, or if the last read was 30 seconds ago (2 seconds, if a tag was heard in the last 10). It also reads if its probe is more than 5 away from the level that tuning last found, and so do the next seven rounds, and eight at start-up. No other round reads.
 - If the level rises at every setting up to one peak and falls at every setting after it, and the probes have no noise, tuning ends exactly on that peak. A curve with a flat stretch isn't covered.
 
 **The visits**
