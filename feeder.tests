@@ -1,4 +1,5 @@
-import ./simulator { Board, Cat, Obstacle, plastic_bowl, steel_bowl }
+import ./hardware { Motion }
+import ./simulator { Board, Cat, Obstacle, Percent, plastic_bowl, steel_bowl }
 
 const miso = Identity { number: 0x0ca7_f00d }
 const tofu = Identity { number: 0x70f0_0001 }
@@ -19,6 +20,42 @@ fn Kitchen.expect_lid_stays(edit self, percent_open: Int, span: Duration, cats: 
     @run(100ms, copy cats)
     expect @board.lid.percent_open() == percent_open and @board.lid.motion == :stopped
   }
+}
+
+// A change in what the motor does, and where the lid was then.
+data Move { time: Duration, motion: Motion, percent_open: Int }
+
+// Runs until a time since start-up, and lists the motor's moves on the way.
+fn Kitchen.moves_until(edit self, end: Duration, take cats: List<Cat> = []) -> List<Move> {
+  @board.cats = cats
+  var moves = List<Move>()
+  while @board.now < end {
+    (time, before) = (@board.now, @board.lid.motion)
+    wake_time = with Antenna, Motor = edit @board { @feeder.step(time) }
+    motion = @board.lid.motion
+    if motion != before {
+      moves.push(Move { time, motion, percent_open: @board.lid.percent_open() })
+    }
+
+    @board.wait_until(min(wake_time, end))
+  }
+
+  moves
+}
+
+// Lifts the lid, and leaves something under it there.
+fn Kitchen.prop_lid(edit self, percent_open: Percent, load_grams: u16 = 400) {
+  @board.lid.force_to(percent_open)
+  @board.lid.under = Obstacle { percent_open, load_grams }
+}
+
+// Bandit comes at 10 s, and has just got a claw under the lid at 30 s.
+fn kitchen_with_claw(load_grams: u16 = 400) -> Kitchen {
+  var kitchen = Kitchen {}
+  kitchen.run(10s)
+  kitchen.run(20s, [Cat { tag: bandit }])
+  kitchen.prop_lid(1, load_grams)
+  kitchen
 }
 
 fn kitchen_with_open_lid() -> Kitchen {
@@ -118,6 +155,38 @@ test "a lid that's pried open, or is open at the start, is shut" {
   kitchen.board.lid.force_to(each(5, 100))
   kitchen.run(4500ms)
   kitchen.expect_lid_stays(0, 5s)
+}
+
+test "a lid that Bandit has forced lets go of his claw, and opens no further" {
+  var kitchen = kitchen_with_claw()
+  moves = kitchen.moves_until(90s, [Cat { tag: bandit }])
+  expect moves.all(move => move.percent_open <= 25) and kitchen.board.lid.percent_open() <= 25
+  expect moves.count(move => move.motion == :closing) >= 15
+  expect 0s < kitchen.board.lid.longest_push <= 15ms
+  expect kitchen.feeder.last_blocked() is some(time) and time >= 85s
+
+  kitchen.board.lid.under = none
+  kitchen.run(5s, [Cat { tag: bandit }])
+  expect kitchen.board.lid.position() == :shut
+  expect kitchen.feeder.visits().map(visit => (visit.cat, visit.found_lid_open)) == [(bandit, true)]
+}
+
+test "so does one that can't feel the claw, when each try's two seconds are up" {
+  var kitchen = kitchen_with_claw(load_grams: 100)
+  moves = kitchen.moves_until(90s, [Cat { tag: bandit }])
+  expect moves.all(move => move.percent_open <= 25) and kitchen.board.lid.percent_open() <= 25
+  expect moves.size >= 30
+  for at in 1..moves.size {
+    (move, next) = (moves[at - 1], moves[at])
+    if move.motion == :closing {
+      expect next.motion == :opening and 2s < next.time - move.time <= 2010ms
+    }
+  }
+
+  kitchen.board.lid.under = none
+  kitchen.run(5s, [Cat { tag: bandit }])
+  expect kitchen.board.lid.position() == :shut
+  expect kitchen.feeder.visits().map(visit => (visit.cat, visit.found_lid_open)) == [(bandit, true)]
 }
 
 test "a restart in the middle of a meal doesn't close the lid on Miso" {
