@@ -18,13 +18,15 @@ table Spot | distance_mm: Size {
 }
 
 // The kitchen stays like this for up to five seconds. Miso and Tofu are both allowed, and take
-// turns as the dieter. A scene may begin with a new driver, whatever the old one was doing.
+// turns as the dieter. A scene may begin with a new driver, whatever the old one was doing,
+// and with someone lifting the lid.
 data Scene {
   has_new_driver: Bool = false,
   dieter: Spot = :away,
   is_tofu: Bool = false,
   bandit: Spot = :away,
   best_setting: Setting = 20,
+  lid_lifted_to: Percent? = none,
   head_under_lid: Percent? = none,
   paw_on_lid: Percent? = none,
   fiftieths: u8 = 255,
@@ -59,11 +61,20 @@ type Household {
   dieter_last_near: Duration = -1h,
   dieter_last_unclear: Duration = 0s,
   motion_began: Duration = 0s,
+  paw_last_on_lid: Duration = -1h,
+
+  // Whether this driver has had a step yet, and when the lid was pried from shut behind its back.
+  is_driver_new: Bool = true,
+  pried_at: Duration? = none,
   history: List<Snapshot> = [],
 }
 
 fn Household.play(edit self, scene: Scene) {
-  if scene.has_new_driver { @driver = Feeder.new([miso, tofu]) }
+  if scene.has_new_driver { (@driver, @is_driver_new) = (Feeder.new([miso, tofu]), true) }
+  if scene.lid_lifted_to is some(percent_open) and percent_open > @board.lid.percent_open() {
+    @board.lid.force_to(percent_open)
+  }
+
   @board.bowl = Bowl { best_setting: scene.best_setting, best_level: 800 }
   @board.cats = [
     Cat { tag: scene.dieter_tag(), distance_mm: scene.dieter.distance_mm },
@@ -81,8 +92,9 @@ fn Household.play(edit self, scene: Scene) {
     (now, before, antenna_time) = (@board.now, @board.lid.motion, @board.antenna_time)
     wake_time = with Antenna, Motor = edit @board { @driver.step(now) }
     if @board.antenna_time - antenna_time >= read_time { reads_started += 1 }
-    @history.push(Snapshot { time: now, scene, is_lid_shut: @board.lid.position() == :shut })
     @judge(scene, before)
+    @history.push(Snapshot { time: now, scene, is_lid_shut: @board.lid.position() == :shut })
+    @is_driver_new = false
     @board.wait_until(min(wake_time, end))
   }
 
@@ -96,6 +108,9 @@ fn Household.judge(edit self, scene: Scene, before: Motion) {
   now = @board.now
   if scene.dieter != :away { @dieter_last_near = now }
   if scene.sole_eater() != scene.dieter_tag() { @dieter_last_unclear = now }
+  if scene.paw_on_lid is not none { @paw_last_on_lid = now }
+  @note_prying(before)
+  if before == :opening { @judge_opening() }
 
   // A resting lid only opens with a dieter there, and doesn't close while she's eating undisturbed.
   motion = @board.lid.motion
@@ -112,6 +127,28 @@ fn Household.judge(edit self, scene: Scene, before: Motion) {
   }
 
   expect @board.antenna_time <= (now + 250ms) / 6
+}
+
+fn Household.note_prying(edit self, before: Motion) {
+  if @is_driver_new or @board.lid.position() != :ajar {
+    @pried_at = none
+  } else if before == :stopped and @history.last() is some(previous) and previous.is_lid_shut {
+    @pried_at = @board.now
+  }
+}
+
+// Judges how far the motor has taken the lid, at a step that found it opening.
+fn Household.judge_opening(self) {
+  running_time = @board.now - @motion_began
+
+  // It doesn't finish the job for a thief who has pried the lid, unless a dieter has come since.
+  if @pried_at is some(time) and time - @dieter_last_near > 300ms { expect running_time <= 216ms }
+
+  // Unless a paw or a restart stops it, it does let go of him, and all the way off anyone else.
+  is_cut_short = @board.lid.motion != :opening and @board.lid.position() != :open
+  if is_cut_short and not @is_driver_new and @motion_began - @paw_last_on_lid > 50ms {
+    expect @pried_at is not none and running_time >= 197ms
+  }
 }
 
 // How things stood during the reads that began from `first` to `last`.
@@ -168,5 +205,17 @@ test "nor does one with a slipping clutch, where the lid can only go by the time
   seed: u8,
 ) {
   var home = Household { board: Board(seed), is_clutch_slipping: true }
+  home.live_through(scenes)
+}
+
+test "nor does one that begins with the thief prying the lid, and staying under it" (
+  gap: Percent,
+  is_clutch_slipping: Bool,
+  scenes: List<Scene>,
+  seed: u8,
+) {
+  var home = Household { board: Board(seed), is_clutch_slipping }
+  home.play(Scene { bandit: :eating })
+  home.play(Scene { bandit: :eating, lid_lifted_to: gap, head_under_lid: gap })
   home.live_through(scenes)
 }
