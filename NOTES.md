@@ -4,13 +4,9 @@
 - **Resistance while the lid is opening.** Reversing would start closing the lid on a cat that is
   still detected, which the spec forbids. So the lid stops, and tries again after a pause. It goes
   back down only once the cat has gone.
-- **A housemate who blocks the closing lid.** Reversing opens the lid without two reads, and lets
-  the thief at the food for as long as she stays in the way. Not pinching a cat comes first, so the
-  lid reverses for anyone, and keeps trying to close. It reverses all the way, so a claw in a lid
-  that's pried 1% open gets it fully opened with no allowed cat ever there. A crumb in the way does
-  the same after a meal, and keeps it over half open three quarters of the time. Should it back off
-  only a little? That would slow a thief, but could trap a head, since the board can't tell how far
-  open the lid is.
+- **A forced lid that's sensed shut while it lets go,** as a bouncing switch might make it. It still
+  stops 200 ms after it reversed. But having been sensed shut, it's no longer forced, so if the claw
+  is there at the next try, it backs away fully. Should it stay forced until it rests shut?
 - **Both cats at the bowl.** The spec doesn't let the lid close on the allowed cat, so it stays open
   while she is detected, whoever else is there. If the other tag drowns hers out for three seconds,
   she counts as gone, and the lid starts closing and relies on reversing. That goes for two allowed
@@ -27,11 +23,13 @@
 1. The lid opens only after two valid reads of exactly the same allowed identity, or to back away
    from something that it was closing on.
 2. The lid never starts closing while an allowed cat is still detected.
-3. A closing lid reverses as soon as its motor meets resistance.
+3. A closing lid reverses as soon as its motor meets resistance, whether it was forced or not.
 4. Tuning never runs during a read, even one that an earlier driver started.
 5. The antenna is off most of the time, whatever the cats do.
 6. An allowed cat gets her food, even from a metal bowl, and the lid shuts after she leaves.
 7. Every cat that is identified is in the list of visits, and no visit is dropped silently.
+8. While the lid is forced, no step leaves the motor opening it once 200 ms have passed since it
+   reversed.
 
 ## Other rules
 - Reads of nobody, or of another cat, may come between the two reads that open the lid.
@@ -39,6 +37,13 @@
   has started closing.
 - After resistance, the lid waits three seconds from when it met it, and then tries again, without
   limit. In the first 100 ms of opening, load is ignored, so that it can pull free.
+- The lid is *forced* from when it's sensed off shut, having been sensed shut at the step before,
+  with its motor stopped in between. It stops being forced when it's sensed shut or fully open, or
+  when two reads of an allowed cat call for it to open.
+- A forced lid that reverses, by load or by lateness, stops at the first step that's 200 ms or more
+  later. If two reads of an allowed cat come by then, it goes on to open fully.
+- Any other closing lid backs away fully, since a head may be under it. That includes a lid that a
+  new driver hasn't yet sensed shut.
 - A new driver stops the motor at its first step, wherever the lid is, even if it was backing away.
   It leaves the antenna alone for 250 ms, and needs twelve reads of its own before it closes the lid.
 - A lid that's pried open is closed by the usual rule, and reads from before that count.

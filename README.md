@@ -41,6 +41,9 @@ For a board of your own, provide the `Antenna` and `Motor` ports in hardware.ste
     The lid last met resistance at 18:20:04.
     The antenna was on for 0.44% of the day.
 
+## What an owner should know
+- **A thief can work the lid open.** A lid that's pried from shut is *forced*. If it closes on a claw, it backs away for 200 ms, which is about a fifth of its travel on the simulator, and tries again after a pause. A thief who follows the lid up gains that much at each try, and has it fully open on the fifth, in about 15 seconds. Any other lid backs away fully, since a head may be under it. That includes one that was pried fully open, or before a restart.
+
 ## How it works
 Four times a second, a 200 µs probe measures the antenna's voltage. If that has changed, the driver climbs through the 64 capacitor settings to the new peak, and then reads for 35 ms. A read holds two frames of the tag's signal, which tag.stet describes: a sync mark, a 32-bit identity and a 24-bit CRC. The decoder lays the two frames over each other, so that jitter and false pulses are outvoted, and takes about a microsecond on a desktop processor. Only the list of visits grows on the heap.
 
@@ -48,9 +51,10 @@ Four times a second, a 200 µs probe measures the antenna's voltage. If that has
 These hold whatever the board answers, and however early or late the steps come. They're about the driver's calls to the board, so they stop at the ports in hardware.stet: that the board keeps to its times, and that its sensors tell the truth, is assumed. Times are by the `now` that each step is given, and allow for nothing in a step but its probes, so a step that's held up partway can cut its read short. Of the driver's calls, only `step` can reach the hardware.
 
 **The lid**
-- It starts opening only on a second valid read of the same allowed identity within three seconds, or to back away from something that it was closing on. Backing away opens it fully, even if it was only pried ajar. The two reads are separate captures, each decoded from just the edges that the board gave, and a read is only valid if the bits that the decoder came up with pass the CRC. That those are the bits in the signal is only tested.
+- It starts opening only on a second valid read of the same allowed identity within three seconds, or to back away from something that it was closing on. The two reads are separate captures, each decoded from just the edges that the board gave, and a read is only valid if the bits that the decoder came up with pass the CRC. That those are the bits in the signal is only tested.
 - It starts closing only when the last twelve reads have all found no allowed cat. That doesn't mean that she has gone, since another tag can drown hers out.
-- A closing lid reverses in the same step that senses over 150 g against it short of shut, or finds that it's still not shut after two seconds, or has two reads of an allowed cat.
+- A closing lid reverses in the same step that senses over 150 g against it short of shut, or finds that it's still not shut after two seconds, or has two reads of an allowed cat. That holds whether it was forced or not.
+- It's forced from when it's sensed ajar, having been sensed shut and left at rest by the step before, until it's sensed at either end or has two reads of an allowed cat. If it's forced when it reverses, it stops at the first step that's 200 ms or more later, unless it has had those two reads by then. No step leaves a forced lid opening for longer.
 - An opening lid stops in the same step that senses over 150 g after its first 100 ms, or finds that it's still not open after two seconds. So no step leaves the motor running one way for over two seconds. `last_blocked()` gives the latest such resistance, in either direction.
 - Otherwise a moving lid goes on until it's sensed at the end, and stops there. While it moves, the driver asks for a step every 10 ms.
 - When the reads call for it, a resting lid does move, unless it's already there or met resistance in the last three seconds.
@@ -80,7 +84,7 @@ These hold whatever the board answers, and however early or late the steps come.
 - That the decoder recovers the bits that a tag sent, from clean, jittered, weak, colliding and shortened signals, the layout of a frame, and that a read is long enough for two frames.
 - That it takes six wrong bits to turn one identity into another. The test tries every change of up to five bits to one identity, and the proof about the CRC carries that to the rest.
 - That the probes notice an animal, and that tuning copes with noise, the flat tails of a real resonance and a steel bowl.
-- That all this adds up: an allowed cat is fed, the lid shuts after her, and the visits say who really came. Generated households check that against where the cats and the lid really are, with two allowed cats, a thief, obstacles, a slipping clutch and restarts.
+- That all this adds up: an allowed cat is fed, the lid shuts after her, and the visits say who really came. Generated households check that against where the cats and the lid really are, with two allowed cats, a thief, obstacles, prying, a slipping clutch and restarts.
 - That noise isn't taken for movement, so that an idle antenna is on for about 0.2% of the time.
 
 All of this ran on the simulator, and none on real hardware.

@@ -32,6 +32,9 @@ pub type Feeder {
     if slot is some(read) { read.at <= @reader.last_read }
   }
 
+  // No step leaves the motor opening a forced lid once 200 ms have passed since it reversed.
+  claim if @lid.is_forced and @lid.motion == :opening { @last_step - @lid.since < 200ms }
+
   // The visits are in order of arrival, and each says rightly whether its cat is allowed.
   claim every at in 1..@log.visits.size { @log.visits[at - 1].arrived <= @log.visits[at].arrived }
   claim every visit in @log.visits { visit.arrived <= visit.last_seen <= @reader.last_read }
@@ -123,10 +126,13 @@ pub fn Feeder.step(edit self, now: Duration) -> Duration uses hardware.Antenna, 
   claim before Lid.step(given, time) { identical(given, old @lid) and time == now }
   claim every Lid.step(stepped) returned _ { identical(stepped, @lid) }
 
-  // The lid is always asked to move when the reads call for it.
+  // The lid is always asked to move when the reads call for it. Nothing else asks it to open, which
+  // would stop it from being forced.
   claim Antenna.finish_read never called
     or ((not @presence.has_two_allowed_reads(now) or Lid.step(demand: :open) called)
       and (not @presence.has_lost_every_allowed_cat(now) or Lid.step(demand: :close) called))
+  claim Lid.step(demand: :open) never called
+    or (Antenna.finish_read called and @presence.has_two_allowed_reads(now))
 
   // Every round reads while the lid isn't shut or an allowed cat is detected, and only then is the
   // reader made to.

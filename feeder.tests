@@ -43,6 +43,13 @@ fn Kitchen.moves_until(edit self, end: Duration, take cats: List<Cat> = []) -> L
   moves
 }
 
+// Checks that by `end`, the lid has closed onto something at this place and then opened fully.
+fn Kitchen.expect_lid_backs_fully_off(edit self, percent_open: Int, end: Duration) {
+  moves = @moves_until(end).map(move => (move.motion, move.percent_open))
+  expect moves.size == 3 and moves[0].0 == :closing
+  expect moves[1] == (:opening, percent_open) and moves[2] == (:stopped, 100)
+}
+
 // Lifts the lid, and leaves something under it there.
 fn Kitchen.prop_lid(edit self, percent_open: Percent, load_grams: u16 = 400) {
   @board.lid.force_to(percent_open)
@@ -187,6 +194,44 @@ test "so does one that can't feel the claw, when each try's two seconds are up" 
   kitchen.run(5s, [Cat { tag: bandit }])
   expect kitchen.board.lid.position() == :shut
   expect kitchen.feeder.visits().map(visit => (visit.cat, visit.found_lid_open)) == [(bandit, true)]
+}
+
+test "a forced lid opens for Miso, and then backs all the way off the same obstacle" {
+  var kitchen = kitchen_with_claw()
+  kitchen.run(20s, [Cat { tag: bandit }])
+  kitchen.run(6s, [Cat { tag: miso }])
+  kitchen.expect_lid_stays(100, 14s, [Cat { tag: miso }])
+  kitchen.expect_lid_backs_fully_off(1, 76s)
+}
+
+test "a lid that wasn't forced backs all the way off what may be a head" {
+  var after_meal = kitchen_with_open_lid()
+  after_meal.board.lid.under = Obstacle { percent_open: 45 }
+  after_meal.expect_lid_backs_fully_off(45, 7s)
+
+  var lifted = Kitchen {}
+  lifted.run(30s)
+  lifted.board.lid.force_to(100)
+  lifted.board.lid.under = Obstacle { percent_open: 45 }
+  lifted.expect_lid_backs_fully_off(45, 33s)
+
+  var found_ajar = Kitchen {}
+  found_ajar.prop_lid(45)
+  found_ajar.expect_lid_backs_fully_off(45, 5s)
+}
+
+test "a thief who follows the lid up gains a fifth at each try, and has it open on the fifth" {
+  var kitchen = kitchen_with_claw(), gaps = List<Int>()
+  for _ in 0..200 {
+    for move in kitchen.moves_until(kitchen.board.now + 100ms, [Cat { tag: bandit }]) {
+      if move.motion == :stopped {
+        gaps.push(move.percent_open)
+        kitchen.prop_lid(move.percent_open)
+      }
+    }
+  }
+
+  expect gaps.first_items(5) == [23, 45, 67, 89, 100]
 }
 
 test "a restart in the middle of a meal doesn't close the lid on Miso" {

@@ -15,6 +15,9 @@ const retry_time = 3s
 // pressed on whatever it had met, so it's ignored at the start of opening, but never in closing.
 const release_time = 100ms
 
+// A forced lid only backs away for this long, which frees a thief's claw but doesn't feed him.
+const letting_go_time = 200ms
+
 pub type Lid {
   pub readonly motion: Motion = :stopped,
   pub readonly position: Position = :shut,
@@ -25,8 +28,25 @@ pub type Lid {
 
   // Until the first step, the motor may still be doing what an earlier driver told it to.
   pub readonly is_first_step: Bool = true,
+
+  // The last step sensed the lid shut and left it at rest, so it can only be opened by force.
+  pub readonly was_left_shut: Bool = false,
+
+  // Something pried the lid from shut, and no allowed cat has called for it since.
+  pub readonly is_forced: Bool = false,
+
+  // The lid was forced when it reversed, so it will stop early, even if it's knocked shut
+  // meanwhile.
+  pub readonly is_letting_go: Bool = false,
 }
-  claim if @is_first_step { @motion == :stopped }
+  claim if @is_first_step {
+    @motion == :stopped and not @was_left_shut and not @is_forced
+  }
+
+  // A forced lid only opens to let go of something, and `since` is then when it reversed.
+  claim if @is_forced and @motion == :opening { @is_letting_go }
+  claim if @is_letting_go { @motion == :opening and @last_blocked == @since }
+  claim if @was_left_shut { @motion == :stopped }
 
 pub fn Lid.new() -> Lid {
   claim result.motion == :stopped and result.last_blocked is none and result.is_first_step
@@ -67,7 +87,22 @@ pub fn Lid.step(edit self, now: Duration, demand: Demand) {
     @last_blocked == old @last_blocked
   }
 
-  // A moving lid goes on to the end and stops there, unless it meets resistance or a cat is back.
+  // It's forced from when it leaves shut by itself, until it's at an end or a cat calls for it.
+  claim @was_left_shut == (@position == :shut and @motion == :stopped)
+  claim if @position == :shut or @position == :open or demand == :open {
+    not @is_forced
+  } else {
+    @is_forced == (old @is_forced or old @was_left_shut)
+  }
+
+  // Only a lid that's forced as it reverses is cut short, and an allowed cat overrules that.
+  claim @is_letting_go
+    == (@motion == :opening
+      and demand != :open
+      and if old @motion == :closing { @is_forced } else { old @is_letting_go })
+
+  // A moving lid goes on to the end and stops there, unless it meets resistance, a cat is back, or
+  // it has had its 200 ms to let go.
   claim if old @motion == :closing {
     if (old self).is_closing_on_something(now) or demand == :open {
       @motion == :opening
@@ -77,7 +112,8 @@ pub fn Lid.step(edit self, now: Duration, demand: Demand) {
   }
 
   claim if old @motion == :opening {
-    if (old self).is_opening_on_something(now) or @position == :open {
+    has_let_go = old @is_letting_go and demand != :open and now - old @since >= 200ms
+    if (old self).is_opening_on_something(now) or @position == :open or has_let_go {
       @motion == :stopped
     } else {
       @motion == :opening
@@ -98,18 +134,26 @@ pub fn Lid.step(edit self, now: Duration, demand: Demand) {
   @position = feedback.position
   is_blocked = @meets_resistance(feedback, now)
   if is_blocked { @last_blocked = now }
+  @is_forced = (@is_forced or @was_left_shut) and @position == :ajar and demand != :open
+  if demand == :open { @is_letting_go = false }
+  has_let_go = @is_letting_go and now - @since >= letting_go_time
 
   motion: Motion = match @motion {
     :closing if is_blocked or demand == :open => :opening
     :closing => if @position == :shut { :stopped } else { :closing }
 
     // Reversing here could close the lid on the cat that it's opening for.
-    :opening => if is_blocked or @position == :open { :stopped } else { :opening }
+    :opening => if is_blocked or has_let_go or @position == :open { :stopped } else { :opening }
     :stopped => @motion_from_rest(now, demand)
   }
 
   if @is_first_step or motion != @motion { Motor.drive(motion) }
-  if motion != @motion { (@motion, @since) = (motion, now) }
+  if motion != @motion {
+    (@motion, @since) = (motion, now)
+    @is_letting_go = motion == :opening and @is_forced
+  }
+
+  @was_left_shut = @position == :shut and @motion == :stopped
   @is_first_step = false
 }
 

@@ -21,6 +21,17 @@ fn open_bench() -> Bench {
   bench
 }
 
+// The lid was pried from shut, and reversed off a claw one step ago.
+fn bench_letting_go() -> Bench {
+  var bench = Bench {}
+  bench.run(1s)
+  bench.board.lid.force_to(1)
+  bench.board.lid.under = Obstacle { percent_open: 1 }
+  bench.run(2 * watch_time, :close)
+  expect bench.board.lid.motion == :opening
+  bench
+}
+
 test "the lid opens and closes, and its motor stops at each end" {
   var bench = open_bench()
   expect bench.rests_at(100)
@@ -100,4 +111,43 @@ test "a lid that can't open stops and tries again, but doesn't close until it's 
   (demand, percent_open) = each((Demand.open, 100), (Demand.close, 0))
   bench.run(5s, demand)
   expect bench.rests_at(percent_open)
+}
+
+test "a forced lid backs away for 200 ms, and tries again three seconds after it reversed" {
+  var bench = bench_letting_go()
+  bench.run(190ms, :close)
+  expect bench.board.lid.motion == :opening
+  bench.run(watch_time, :close)
+  expect bench.rests_at(22)
+
+  bench.run(2790ms, :close)
+  expect bench.rests_at(22)
+  bench.run(watch_time, :close)
+  expect bench.board.lid.motion == :closing
+}
+
+test "it opens fully for an allowed cat who comes within those 200 ms" {
+  var bench = bench_letting_go()
+  bench.run(each(0ms, 100ms, 190ms))
+  bench.run(watch_time, :open)
+  bench.run(1s)
+  expect bench.rests_at(100)
+}
+
+test "it still stops after 200 ms if it's knocked shut meanwhile" {
+  var bench = bench_letting_go()
+  bench.board.lid.force_to(0)
+  bench.run(1s)
+  expect bench.rests_at(20) and not bench.lid.is_forced
+}
+
+test "a lid stops being forced once it's shut or fully open, or an allowed cat calls for it" {
+  var bench = bench_letting_go()
+  bench.run(1s)
+  expect bench.lid.is_forced
+
+  (percent_open, demand) = each((0, Demand.stay), (100, Demand.stay), (22, Demand.open))
+  bench.board.lid.force_to(percent_open)
+  bench.run(watch_time, demand)
+  expect not bench.lid.is_forced
 }
