@@ -8,6 +8,7 @@ pub module
 must only panic explicitly
 
 import ./driver/decoder
+import ./driver/hold { Hold }
 import ./driver/lid { Lid }
 import ./driver/presence { Demand, Presence }
 import ./driver/reader { Reader }
@@ -24,6 +25,7 @@ pub type Feeder {
   presence: Presence,
   lid: Lid,
   log: VisitLog,
+  hold: Hold = :off,
   last_step: Duration = 0s,
 }
   // The reads were made in order, and none of them in the future.
@@ -191,10 +193,18 @@ pub fn Feeder.step(edit self, now: Duration) -> Duration uses hardware.Antenna, 
     }
   }
 
-  @lid.step(now, demand)
+  @hold = @hold.at(now)
+  @lid.step(now, demand, is_held: @hold != :off)
   wake_time = @reader.wake_time()
   min(wake_time, @lid.wake_time(now) else wake_time)
 }
+
+// Keeps the lid from starting to close for two minutes from the next step, so that the bowl can be
+// filled. It doesn't open the lid, which is lifted by hand. Asking again starts the time again.
+pub fn Feeder.start_hold(edit self) { @hold = :asked }
+
+// Ends the hold early, if there is one. The lid then closes by the usual rule.
+pub fn Feeder.end_hold(edit self) { @hold = :off }
 
 // Every cat that was read twice within three seconds, allowed or not, in order of arrival. A visit
 // that's still going on is included.

@@ -43,6 +43,16 @@ fn Kitchen.moves_until(edit self, end: Duration, take cats: List<Cat> = []) -> L
   moves
 }
 
+fn Kitchen.expect_lid_stays_until(edit self, percent_open: Int, end: Duration, cats: [Cat] = []) {
+  expect @moves_until(end, copy cats).is_empty()
+  expect @board.lid.percent_open() == percent_open and @board.lid.motion == :stopped
+}
+
+fn Kitchen.expect_lid_shut_by(edit self, end: Duration) {
+  @run(end - @board.now)
+  expect @board.lid.position() == :shut
+}
+
 // Checks that by `end`, the lid has closed onto something at this place and then opened fully.
 fn Kitchen.expect_lid_backs_fully_off(edit self, percent_open: Int, end: Duration) {
   moves = @moves_until(end).map(move => (move.motion, move.percent_open))
@@ -62,6 +72,15 @@ fn kitchen_with_claw(load_grams: u16 = 400) -> Kitchen {
   kitchen.run(10s)
   kitchen.run(20s, [Cat { tag: bandit }])
   kitchen.prop_lid(1, load_grams)
+  kitchen
+}
+
+// A hold was asked for at 30 s, and it's now 35 s.
+fn kitchen_on_hold() -> Kitchen {
+  var kitchen = Kitchen {}
+  kitchen.run(30s)
+  kitchen.feeder.start_hold()
+  kitchen.expect_lid_stays(0, 5s)
   kitchen
 }
 
@@ -232,6 +251,102 @@ test "a thief who follows the lid up gains a fifth at each try, and has it open 
   }
 
   expect gaps.first_items(5) == [23, 45, 67, 89, 100]
+}
+
+test "a hold keeps a lifted lid open for two minutes" {
+  var kitchen = kitchen_on_hold()
+  kitchen.board.lid.force_to(100)
+  kitchen.expect_lid_stays_until(100, 150s)
+  kitchen.expect_lid_shut_by(152s)
+}
+
+test "asking again starts the two minutes again" {
+  var kitchen = kitchen_on_hold()
+  kitchen.board.lid.force_to(100)
+  kitchen.expect_lid_stays_until(100, 100s)
+  kitchen.feeder.start_hold()
+  kitchen.expect_lid_stays_until(100, 220s)
+  kitchen.expect_lid_shut_by(222s)
+}
+
+test "a hold can be ended early, even just after it's asked for again" {
+  var kitchen = kitchen_on_hold()
+  kitchen.board.lid.force_to(100)
+  kitchen.expect_lid_stays_until(100, 60s)
+  if each(false, true) { kitchen.feeder.start_hold() }
+  kitchen.feeder.end_hold()
+  kitchen.expect_lid_shut_by(62s)
+}
+
+test "the two minutes start at the next step, however late that is" {
+  var kitchen = Kitchen {}
+  kitchen.run(30s)
+  kitchen.feeder.start_hold()
+  kitchen.board.lid.force_to(100)
+  kitchen.board.wait_until(1h)
+  kitchen.expect_lid_stays_until(100, 1h + 2m)
+  kitchen.expect_lid_shut_by(1h + 2m + 2s)
+}
+
+test "ending a hold when there's none does nothing" {
+  var ended = kitchen_with_claw(), left_alone = kitchen_with_claw()
+  for seconds in 31..40 {
+    ended.feeder.end_hold()
+    expect ended.moves_until(seconds * 1s) == left_alone.moves_until(seconds * 1s)
+  }
+}
+
+test "a new driver has no hold" {
+  var kitchen = kitchen_on_hold()
+  kitchen.board.lid.force_to(100)
+  kitchen.feeder = Feeder.new([miso])
+  kitchen.expect_lid_shut_by(40s)
+}
+
+test "a hold doesn't open the lid for Bandit" {
+  var kitchen = kitchen_on_hold()
+  kitchen.expect_lid_stays_until(0, 40s)
+  kitchen.expect_lid_stays_until(0, 200s, [Cat { tag: bandit }])
+  expect kitchen.feeder.visits().map(visit => (visit.cat, visit.found_lid_open))
+    == [(bandit, false)]
+}
+
+test "Miso opens the lid during a hold, and it stays open until that's over" {
+  var kitchen = kitchen_on_hold()
+  kitchen.run(1500ms, [Cat { tag: miso }])
+  kitchen.expect_lid_stays_until(100, 150s)
+  kitchen.expect_lid_shut_by(152s)
+  expect kitchen.feeder.visits().map(visit => (visit.cat, visit.found_lid_open)) == [(miso, true)]
+}
+
+test "the end of a hold doesn't close the lid on Miso" {
+  var kitchen = kitchen_on_hold()
+  kitchen.board.lid.force_to(100)
+  kitchen.expect_lid_stays_until(100, 140s)
+  kitchen.expect_lid_stays_until(100, 200s, [Cat { tag: miso }])
+  kitchen.expect_lid_shut_by(205s)
+}
+
+test "a lid that's lifted during a hold isn't forced" {
+  var kitchen = kitchen_on_hold()
+  kitchen.prop_lid(45)
+  kitchen.expect_lid_stays_until(45, 150s)
+  kitchen.expect_lid_backs_fully_off(45, 152s)
+}
+
+test "that goes for one that no step senses until the hold is over" {
+  var kitchen = kitchen_on_hold()
+  kitchen.prop_lid(45)
+  kitchen.feeder.end_hold()
+  kitchen.expect_lid_backs_fully_off(45, 38s)
+}
+
+test "a lid can be forced again after a hold" {
+  var kitchen = kitchen_on_hold()
+  kitchen.expect_lid_stays_until(0, 151s)
+  kitchen.prop_lid(1)
+  moves = kitchen.moves_until(170s)
+  expect moves.size >= 15 and moves.all(move => move.percent_open <= 25)
 }
 
 test "a restart in the middle of a meal doesn't close the lid on Miso" {

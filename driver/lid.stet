@@ -29,7 +29,7 @@ pub type Lid {
   // Until the first step, the motor may still be doing what an earlier driver told it to.
   pub readonly is_first_step: Bool = true,
 
-  // The last step sensed the lid shut and left it at rest, so it can only be opened by force.
+  // The last step left the lid shut and at rest, with no hold, so only force can have moved it.
   pub readonly was_left_shut: Bool = false,
 
   // Something pried the lid from shut, and no allowed cat has called for it since.
@@ -59,7 +59,9 @@ pub fn Lid.wake_time(self, now: Duration) -> Duration? {
   if @motion == :stopped { none } else { now + watch_time }
 }
 
-pub fn Lid.step(edit self, now: Duration, demand: Demand) {
+// With `is_held`, the owner is filling the bowl, so the lid may be lifted and doesn't start
+// closing.
+pub fn Lid.step(edit self, now: Duration, demand: Demand, is_held: Bool) {
   // The motor is told what to do at the first step and at each change, and at no other time.
   claim before Motor.drive(_) { Motor.drive never called }
   claim if old @is_first_step or @motion != old @motion {
@@ -73,7 +75,7 @@ pub fn Lid.step(edit self, now: Duration, demand: Demand) {
   claim before Motor.drive(motion) {
     match motion {
       :opening => demand == :open or (old self).is_closing_on_something(now)
-      :closing => demand == :close
+      :closing => demand == :close and not is_held
       :stopped => true
     }
   }
@@ -88,8 +90,9 @@ pub fn Lid.step(edit self, now: Duration, demand: Demand) {
   }
 
   // It's forced from when it leaves shut by itself, until it's at an end or a cat calls for it.
-  claim @was_left_shut == (@position == :shut and @motion == :stopped)
-  claim if @position == :shut or @position == :open or demand == :open {
+  // A lid that rests during a hold isn't forced, and nor is one that's lifted from that rest.
+  claim @was_left_shut == (@position == :shut and @motion == :stopped and not is_held)
+  claim if @position != :ajar or demand == :open or (is_held and @motion == :stopped) {
     not @is_forced
   } else {
     @is_forced == (old @is_forced or old @was_left_shut)
@@ -121,10 +124,12 @@ pub fn Lid.step(edit self, now: Duration, demand: Demand) {
   }
 
   // Unless it was blocked just now, a resting lid does what it's asked, if it isn't there already.
+  // A hold only keeps it from closing.
   claim if old @motion == :stopped {
     is_pausing = old @last_blocked is some(time) and now - time < 3s
     (@motion == :opening) == (not is_pausing and demand == :open and @position != :open)
-      and (@motion == :closing) == (not is_pausing and demand == :close and @position != :shut)
+      and (@motion == :closing)
+        == (not is_pausing and not is_held and demand == :close and @position != :shut)
   }
 
   // Whatever the sensors say, the motor isn't left running one way for over two seconds.
@@ -144,7 +149,7 @@ pub fn Lid.step(edit self, now: Duration, demand: Demand) {
 
     // Reversing here could close the lid on the cat that it's opening for.
     :opening => if is_blocked or has_let_go or @position == :open { :stopped } else { :opening }
-    :stopped => @motion_from_rest(now, demand)
+    :stopped => @motion_from_rest(now, demand, is_held)
   }
 
   if @is_first_step or motion != @motion { Motor.drive(motion) }
@@ -153,7 +158,8 @@ pub fn Lid.step(edit self, now: Duration, demand: Demand) {
     @is_letting_go = motion == :opening and @is_forced
   }
 
-  @was_left_shut = @position == :shut and @motion == :stopped
+  if is_held and @motion == :stopped { @is_forced = false }
+  @was_left_shut = @position == :shut and @motion == :stopped and not is_held
   @is_first_step = false
 }
 
@@ -167,11 +173,11 @@ fn Lid.meets_resistance(self, feedback: Feedback, now: Duration) -> Bool {
   }
 }
 
-fn Lid.motion_from_rest(self, now: Duration, demand: Demand) -> Motion {
+fn Lid.motion_from_rest(self, now: Duration, demand: Demand, is_held: Bool) -> Motion {
   if @last_blocked is some(time) and now - time < retry_time { return :stopped }
   match demand {
     :open if @position != :open => :opening
-    :close if @position != :shut => :closing
+    :close if @position != :shut and not is_held => :closing
     else => :stopped
   }
 }

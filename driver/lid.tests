@@ -3,10 +3,10 @@ import ../simulator { Board, Obstacle }
 type Bench { lid: Lid = Lid.new(), board: Board = Board.new() }
 
 // Makes the same demand at every step, for a while.
-fn Bench.run(edit self, span: Duration, demand: Demand = :stay) {
+fn Bench.run(edit self, span: Duration, demand: Demand = :stay, is_held: Bool = false) {
   for _ in 0..span / watch_time {
     now = @board.now
-    with Motor = edit @board { @lid.step(now, demand) }
+    with Motor = edit @board { @lid.step(now, demand, is_held) }
     @board.wait_until(now + watch_time)
   }
 }
@@ -150,4 +150,25 @@ test "a lid stops being forced once it's shut or fully open, or an allowed cat c
   bench.board.lid.force_to(percent_open)
   bench.run(watch_time, demand)
   expect not bench.lid.is_forced
+}
+
+test "a closing lid goes on through a hold, and still reverses" {
+  var free = open_bench()
+  free.run(100ms, :close)
+  free.run(1s, is_held: true)
+  expect free.rests_at(0)
+
+  var blocked = open_bench()
+  blocked.board.lid.under = Obstacle { percent_open: 50 }
+  blocked.run(100ms, :close)
+  blocked.run(10s, :close, is_held: true)
+  expect blocked.rests_at(100) and 0s < blocked.board.lid.longest_push <= watch_time
+}
+
+test "a hold doesn't let a forced lid open further, and it's only once it rests that it's not forced" {
+  var bench = bench_letting_go()
+  bench.run(190ms, :close, is_held: true)
+  expect bench.lid.is_forced
+  bench.run(10s, :close, is_held: true)
+  expect bench.rests_at(22) and not bench.lid.is_forced
 }
