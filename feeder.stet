@@ -63,6 +63,11 @@ pub type Feeder {
         and @presence.recent == old @presence.recent)
   }
 
+  // Only the owner's request can start a hold, or make one last longer.
+  claim every pub method except [start_hold] {
+    @hold == :off or @hold == old @hold or (old @hold == :asked and @hold == :since(@last_step))
+  }
+
 // The rules are claimed of `step`, so nothing else may reach the hardware.
 claim never uses Antenna except [Feeder.step]
 claim never uses Motor except [Feeder.step]
@@ -74,6 +79,7 @@ pub fn Feeder.new(take allowed: List<Identity>, max_visits: Capacity = 256) -> F
   claim every slot in result.presence.recent { slot is none }
   claim identical(result.reader, Reader.new()) and identical(result.lid, Lid.new())
   claim identical(result.log, VisitLog.new(max_visits))
+  claim result.hold == :off
 
   Feeder {
     reader: Reader.new(),
@@ -135,6 +141,20 @@ pub fn Feeder.step(edit self, now: Duration) -> Duration uses hardware.Antenna, 
       and (not @presence.has_lost_every_allowed_cat(now) or Lid.step(demand: :close) called))
   claim Lid.step(demand: :open) never called
     or (Antenna.finish_read called and @presence.has_two_allowed_reads(now))
+
+  // A hold runs for two minutes from the step after it's asked for, and the lid is told just that.
+  claim (@hold != :off) == (old @hold).covers(now)
+  claim if old @hold == :asked { @hold == :since(now) }
+  claim before Lid.step(_, _, _, is_held) { is_held == (old @hold).covers(now) }
+
+  // So the lid doesn't start closing on the owner's hand, nor stay open once the hold is over.
+  claim not (old @hold).covers(now) or Motor.drive(:closing) never called
+  claim Lid.step(demand: :close) never called
+    or Motor.drive(:closing) called
+    or (old @hold).covers(now)
+    or old @lid.motion != :stopped
+    or @lid.position == :shut
+    or (old @lid.last_blocked is some(time) and now - time < 3s)
 
   // Every round reads while the lid isn't shut or an allowed cat is detected, and only then is the
   // reader made to.
@@ -201,10 +221,18 @@ pub fn Feeder.step(edit self, now: Duration) -> Duration uses hardware.Antenna, 
 
 // Keeps the lid from starting to close for two minutes from the next step, so that the bowl can be
 // filled. It doesn't open the lid, which is lifted by hand. Asking again starts the time again.
-pub fn Feeder.start_hold(edit self) { @hold = :asked }
+pub fn Feeder.start_hold(edit self) {
+  claim identical(self, Feeder { ..old self, hold: :asked })
+
+  @hold = :asked
+}
 
 // Ends the hold early, if there is one. The lid then closes by the usual rule.
-pub fn Feeder.end_hold(edit self) { @hold = :off }
+pub fn Feeder.end_hold(edit self) {
+  claim identical(self, Feeder { ..old self, hold: :off })
+
+  @hold = :off
+}
 
 // Every cat that was read twice within three seconds, allowed or not, in order of arrival. A visit
 // that's still going on is included.

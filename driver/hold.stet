@@ -16,3 +16,8 @@ pub fn Hold.at(self, now: Duration) -> Hold {
     :since(_) | :off => :off
   }
 }
+
+// Whether a step at this time is the first since the latest request, or under two minutes after it.
+pub spec fn Hold.covers(self, now: Duration) -> Bool {
+  self == :asked or (self is :since(start) and now - start < 2m)
+}

@@ -17,11 +17,14 @@ table Spot | distance_mm: Size {
   eating   | 60
 }
 
+type Request = start_hold | end_hold
+
 // The kitchen stays like this for up to five seconds. Miso and Tofu are both allowed, and take
 // turns as the dieter. A scene may begin with a new driver, whatever the old one was doing,
-// and with someone lifting the lid.
+// with the owner starting or ending a hold, and with someone lifting the lid.
 data Scene {
   has_new_driver: Bool = false,
+  request: Request? = none,
   dieter: Spot = :away,
   is_tofu: Bool = false,
   bandit: Spot = :away,
@@ -50,7 +53,7 @@ fn Scene.sole_eater(self) -> Identity? {
 }
 
 // How things really stood at one of the driver's steps.
-data Snapshot { time: Duration, scene: Scene, is_lid_shut: Bool }
+data Snapshot { time: Duration, scene: Scene, is_lid_shut: Bool, is_held: Bool }
 
 type Household {
   board: Board,
@@ -62,6 +65,7 @@ type Household {
   dieter_last_unclear: Duration = 0s,
   motion_began: Duration = 0s,
   paw_last_on_lid: Duration = -1h,
+  hold_ends: Duration = 0s,
 
   // Whether this driver has had a step yet, and when the lid was pried from shut behind its back.
   is_driver_new: Bool = true,
@@ -70,7 +74,19 @@ type Household {
 }
 
 fn Household.play(edit self, scene: Scene) {
-  if scene.has_new_driver { (@driver, @is_driver_new) = (Feeder.new([miso, tofu]), true) }
+  if scene.has_new_driver {
+    (@driver, @is_driver_new, @hold_ends) = (Feeder.new([miso, tofu]), true, 0s)
+  }
+
+  // No time passes before the next step, so a hold's two minutes start now.
+  if scene.request == :start_hold {
+    @driver.start_hold()
+    @hold_ends = @board.now + 2m
+  } else if scene.request == :end_hold {
+    @driver.end_hold()
+    @hold_ends = 0s
+  }
+
   if scene.lid_lifted_to is some(percent_open) and percent_open > @board.lid.percent_open() {
     @board.lid.force_to(percent_open)
   }
@@ -92,8 +108,9 @@ fn Household.play(edit self, scene: Scene) {
     (now, before, antenna_time) = (@board.now, @board.lid.motion, @board.antenna_time)
     wake_time = with Antenna, Motor = edit @board { @driver.step(now) }
     if @board.antenna_time - antenna_time >= read_time { reads_started += 1 }
-    @judge(scene, before)
-    @history.push(Snapshot { time: now, scene, is_lid_shut: @board.lid.position() == :shut })
+    (is_lid_shut, is_held) = (@board.lid.position() == :shut, now < @hold_ends)
+    @judge(scene, before, is_held)
+    @history.push(Snapshot { time: now, scene, is_lid_shut, is_held })
     @is_driver_new = false
     @board.wait_until(min(wake_time, end))
   }
@@ -104,7 +121,7 @@ fn Household.play(edit self, scene: Scene) {
   }
 }
 
-fn Household.judge(edit self, scene: Scene, before: Motion) {
+fn Household.judge(edit self, scene: Scene, before: Motion, is_held: Bool) {
   now = @board.now
   if scene.dieter != :away { @dieter_last_near = now }
   if scene.sole_eater() != scene.dieter_tag() { @dieter_last_unclear = now }
@@ -112,8 +129,12 @@ fn Household.judge(edit self, scene: Scene, before: Motion) {
   @note_prying(before)
   if before == :opening { @judge_opening() }
 
-  // A resting lid only opens with a dieter there, and doesn't close while she's eating undisturbed.
+  // During a hold, it may be the owner's hand that's under a resting lid.
   motion = @board.lid.motion
+  if is_held and before != :closing { expect motion != :closing }
+  if is_held and motion == :stopped { @pried_at = none }
+
+  // A resting lid only opens with a dieter there, and doesn't close while she's eating undisturbed.
   if before == :stopped and motion == :opening { expect now - @dieter_last_near <= 300ms }
   if before != :closing and motion == :closing { expect now - @dieter_last_unclear <= 300ms }
 
@@ -132,8 +153,8 @@ fn Household.judge(edit self, scene: Scene, before: Motion) {
 fn Household.note_prying(edit self, before: Motion) {
   if @is_driver_new or @board.lid.position() != :ajar {
     @pried_at = none
-  } else if before == :stopped and @history.last() is some(previous) and previous.is_lid_shut {
-    @pried_at = @board.now
+  } else if before == :stopped and @history.last() is some(previous) {
+    if previous.is_lid_shut and not previous.is_held { @pried_at = @board.now }
   }
 }
 
@@ -169,9 +190,11 @@ fn Household.judge_visit(self, visit: Visit) {
   }
 }
 
-// Plays the scenes, and then checks that the feeder still works for each cat.
+// Plays the scenes, lets any hold run out, and then checks that the feeder still works for each
+// cat.
 fn Household.live_through(edit self, scenes: [Scene]) {
   for scene in scenes.first_items(12) { @play(scene) }
+  while @board.now < @hold_ends { @play(Scene {}) }
 
   for (scene, is_fed) in [
     (Scene { dieter: :eating }, true),
