@@ -163,6 +163,25 @@ test "the lid stays open with Bandit waiting behind Miso, and shuts on him when 
   kitchen.expect_lid_stays(0, 10s, [Cat { tag: bandit }])
 }
 
+test "two cats that are equally near shut each other out, even if both are allowed" {
+  var kitchen = Kitchen { feeder: Feeder.new([miso, tofu]) }
+  kitchen.run(2s, [Cat { tag: miso }])
+  expect kitchen.board.lid.position() == :open
+
+  both: List<Cat> = [Cat { tag: miso }, Cat { tag: each(tofu, bandit) }]
+  kitchen.run(5s, both)
+  kitchen.expect_lid_stays(0, 10s, both)
+}
+
+test "a crumb after a meal is treated like a head, and shows in last_blocked()" {
+  var kitchen = kitchen_with_open_lid()
+  kitchen.board.lid.under = Obstacle { percent_open: 1 }
+  moves = kitchen.moves_until(1m)
+  stops = moves.filter(move => move.motion == :stopped)
+  expect stops.size >= 10 and stops.all(move => move.percent_open == 100)
+  expect kitchen.feeder.last_blocked() is some(time) and time >= 55s
+}
+
 test "the lid backs off Bandit's head each time, and shuts once he's out" {
   var kitchen = kitchen_with_open_lid()
   kitchen.board.lid.under = Obstacle { percent_open: 40 }
@@ -241,7 +260,7 @@ test "a lid that wasn't forced backs all the way off what may be a head" {
 
 test "a thief who follows the lid up gains a fifth at each try, and has it open on the fifth" {
   var kitchen = kitchen_with_claw(), gaps = List<Int>()
-  for _ in 0..200 {
+  while kitchen.board.now < 45s {
     for move in kitchen.moves_until(kitchen.board.now + 100ms, [Cat { tag: bandit }]) {
       if move.motion == :stopped {
         gaps.push(move.percent_open)
@@ -250,7 +269,7 @@ test "a thief who follows the lid up gains a fifth at each try, and has it open 
     }
   }
 
-  expect gaps.first_items(5) == [23, 45, 67, 89, 100]
+  expect gaps == [23, 45, 67, 89, 100]
 }
 
 test "a hold keeps a lifted lid open for two minutes" {

@@ -59,8 +59,7 @@ pub fn Lid.wake_time(self, now: Duration) -> Duration? {
   if @motion == :stopped { none } else { now + watch_time }
 }
 
-// With `is_held`, the owner is filling the bowl, so the lid may be lifted and doesn't start
-// closing.
+// With `is_held`, the owner may have a hand under the lid, so it doesn't start closing.
 pub fn Lid.step(edit self, now: Duration, demand: Demand, is_held: Bool) {
   // The motor is told what to do at the first step and at each change, and at no other time.
   claim before Motor.drive(_) { Motor.drive never called }
