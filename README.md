@@ -59,7 +59,7 @@ These hold whatever the board answers, and however early or late the steps come.
 - It starts opening only on a second valid read of the same allowed identity within three seconds, or to back away from something that it was closing on. The two reads are separate captures, each decoded from just the edges that the board gave, and a read is only valid if the bits that the decoder came up with pass the CRC. That those are the bits in the signal is only tested.
 - It starts closing only when the last twelve reads have all found no allowed cat. That doesn't mean that she has gone, since another tag can drown hers out.
 - A closing lid reverses in the same step that senses over 150 g against it short of shut, or finds that it's still not shut after two seconds, or has two reads of an allowed cat. That holds whether it was forced or not.
-- It's forced from when it's sensed ajar, having been sensed shut and left at rest by the step before, with no hold. That lasts until it's sensed at either end, has two reads of an allowed cat, or rests during a hold. If it's forced when it reverses, it stops at the first step that's 200 ms or more later, unless it has had those two reads by then. No step leaves a forced lid opening for longer.
+- It's forced from when it's sensed ajar, having been sensed shut and left at rest by the step before, with no hold. That lasts until it's sensed at either end, has two reads of an allowed cat, or rests during a hold. If it's forced when it reverses, it stops at the first step that's 200 ms or more later, unless it has stopped already or has had those two reads. No step leaves a forced lid opening for longer.
 - An opening lid stops in the same step that senses over 150 g after its first 100 ms, or finds that it's still not open after two seconds. So no step leaves the motor running one way for over two seconds. `last_blocked()` gives the latest such resistance, in either direction.
 - Otherwise a moving lid goes on until it's sensed at the end, and stops there. While it moves, the driver asks for a step every 10 ms.
 - When the reads call for it, a resting lid does move, unless it's already there, met resistance in the last three seconds, or would be closing during a hold.
