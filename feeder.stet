@@ -8,6 +8,7 @@ pub module
 must only panic explicitly
 
 import ./driver/decoder
+import ./driver/eating { EatingTimer }
 import ./driver/hold { Hold }
 import ./driver/lid { Lid }
 import ./driver/presence { Demand, Presence }
@@ -25,6 +26,7 @@ pub type Feeder {
   presence: Presence,
   lid: Lid,
   log: VisitLog,
+  timer: EatingTimer,
   hold: Hold = :off,
   last_step: Duration = 0s,
 }
@@ -79,13 +81,14 @@ pub fn Feeder.new(take allowed: List<Identity>, max_visits: Capacity = 256) -> F
   claim every slot in result.presence.recent { slot is none }
   claim identical(result.reader, Reader.new()) and identical(result.lid, Lid.new())
   claim identical(result.log, VisitLog.new(max_visits))
-  claim result.hold == :off
+  claim result.hold == :off and result.timer.seen_eating.is_empty()
 
   Feeder {
     reader: Reader.new(),
     presence: Presence.new(allowed),
     lid: Lid.new(),
     log: VisitLog.new(max_visits),
+    timer: EatingTimer.new(),
   }
 }
 
@@ -165,15 +168,17 @@ pub fn Feeder.step(edit self, now: Duration) -> Duration uses hardware.Antenna, 
   // Each read that identifies a cat is a sighting in the list of visits, which nothing else
   // changes.
   claim if Antenna.finish_read called and @presence.identified_cat() is some(cat) {
-    @log.follows(old @log, Visit {
+    (at, is_lid_open) = (old @reader.last_read, old @lid.position != :shut)
+    @timer.follows(old @timer, cat, at, is_lid_open) and @log.follows(old @log, Visit {
       cat,
       is_allowed: @presence.allowed.has(cat),
-      arrived: old @reader.last_read,
-      last_seen: old @reader.last_read,
-      found_lid_open: old @lid.position != :shut,
+      arrived: at,
+      last_seen: at,
+      found_lid_open: is_lid_open,
+      eating_time: (old @timer).time_eaten(cat, at, is_lid_open),
     })
   } else {
-    identical(@log, old @log)
+    identical(@log, old @log) and identical(@timer, old @timer)
   }
 
   // The owner can see each cat that the lid was asked to open for, and when it last met resistance.
@@ -209,7 +214,9 @@ pub fn Feeder.step(edit self, now: Duration) -> Duration uses hardware.Antenna, 
 
     // A read that's collected too late to move the lid still shows who was there when it ran.
     if @presence.confirmed_cat(read.at) is some(cat) {
-      @log.record(cat, @presence.allowed.has(cat), read.at, @lid.position != :shut)
+      is_lid_open = @lid.position != :shut
+      eating_time = @timer.record(cat, read.at, is_lid_open)
+      @log.record(cat, @presence.allowed.has(cat), read.at, is_lid_open, eating_time)
     }
   }
 

@@ -400,7 +400,7 @@ test "a restart while the lid is closing doesn't leave it pressing on a cat" {
   expect kitchen.board.lid.longest_pinch <= 13ms
 }
 
-test "the owner sees who came, when, and whether the lid was open" {
+test "the owner sees who came, when, whether the lid was open, and for how long they ate" {
   var kitchen = Kitchen {}
   kitchen.run(10s)
   kitchen.run(20s, [Cat { tag: bandit }])
@@ -415,14 +415,23 @@ test "the owner sees who came, when, and whether the lid was open" {
       arrived: 10.25s,
       last_seen: 29.75s,
       found_lid_open: false,
+      eating_time: 0s,
     },
-    Visit { cat: miso, is_allowed: true, arrived: 60.25s, last_seen: 79.75s, found_lid_open: true },
+    Visit {
+      cat: miso,
+      is_allowed: true,
+      arrived: 60.25s,
+      last_seen: 79.75s,
+      found_lid_open: true,
+      eating_time: 19.25s,
+    },
     Visit {
       cat: bandit,
       is_allowed: false,
       arrived: 80.25s,
       last_seen: 81.75s,
       found_lid_open: true,
+      eating_time: 1.5s,
     },
   ]
 }

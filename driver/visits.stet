@@ -11,12 +11,14 @@ pub type Capacity = Int where it >= 1
 
 // The times are of the first and last sightings. `found_lid_open` says whether the lid was open at
 // any of them, even partly, so for a cat that isn't allowed, it's a chance that she had to steal.
+// `eating_time` is how much of the time between the sightings she spent at an open lid.
 pub data Visit {
   cat: Identity,
   is_allowed: Bool,
   arrived: Duration,
   last_seen: Duration,
   found_lid_open: Bool,
+  eating_time: Duration,
 }
 
 // `visits` are in order of arrival. `dropped` counts the older ones that there was no room for.
@@ -33,13 +35,15 @@ pub fn VisitLog.new(capacity: Capacity) -> VisitLog {
   VisitLog { capacity }
 }
 
-// Adds a sighting to the cat's current visit, or starts a new one.
+// Adds a sighting to the cat's current visit, or starts a new one. `eating_time` is since her last
+// sighting, so it isn't part of a visit that starts with this one.
 pub fn VisitLog.record(
   edit self,
   cat: Identity,
   is_allowed: Bool,
   at: Duration,
   is_lid_open: Bool,
+  eating_time: Duration,
 ) {
   claim @follows(old self, Visit {
     cat,
@@ -47,6 +51,7 @@ pub fn VisitLog.record(
     arrived: at,
     last_seen: at,
     found_lid_open: is_lid_open,
+    eating_time,
   })
 
   claim any visit in @visits { visit.cat == cat and visit.last_seen == at }
@@ -60,6 +65,7 @@ pub fn VisitLog.record(
     edit visit = @visits[index]
     visit.last_seen = at
     visit.found_lid_open = visit.found_lid_open or is_lid_open
+    visit.eating_time += eating_time
     return
   }
 
@@ -68,7 +74,14 @@ pub fn VisitLog.record(
     @dropped += 1
   }
 
-  @visits.push(Visit { cat, is_allowed, arrived: at, last_seen: at, found_lid_open: is_lid_open })
+  @visits.push(Visit {
+    cat,
+    is_allowed,
+    arrived: at,
+    last_seen: at,
+    found_lid_open: is_lid_open,
+    eating_time: 0s,
+  })
 }
 
 // The claims are written in these terms, which share no code or constants with the above.
@@ -78,6 +91,7 @@ pub fn VisitLog.record(
 // that a full list loses its oldest visit and counts it.
 pub spec fn VisitLog.follows(self, earlier: VisitLog, sighting: Visit) -> Bool {
   visits = earlier.visits
+  started = Visit { ..sighting, eating_time: 0s }
   @capacity == earlier.capacity
     and if any at in 0..visits.size { is_current(visits, at, sighting) } {
       @dropped == earlier.dropped and @visits.size == visits.size and every at in 0..visits.size {
@@ -89,9 +103,9 @@ pub spec fn VisitLog.follows(self, earlier: VisitLog, sighting: Visit) -> Bool {
           }
       }
     } else if visits.size == earlier.capacity {
-      @dropped == earlier.dropped + 1 and @visits == visits[1..] + [sighting]
+      @dropped == earlier.dropped + 1 and @visits == visits[1..] + [started]
     } else {
-      @dropped == earlier.dropped and @visits == visits + [sighting]
+      @dropped == earlier.dropped and @visits == visits + [started]
     }
 }
 
@@ -108,5 +122,6 @@ spec fn extended(visit: Visit, sighting: Visit) -> Visit {
     ..visit,
     last_seen: sighting.last_seen,
     found_lid_open: visit.found_lid_open or sighting.found_lid_open,
+    eating_time: visit.eating_time + sighting.eating_time,
   }
 }

@@ -3,7 +3,7 @@ const bandit = Identity { number: 0x0ca7_f00c }
 
 fn log_of(sightings: [(Identity, Duration)], capacity: Capacity = 9) -> VisitLog {
   var log = VisitLog(capacity)
-  for (cat, at) in sightings { log.record(cat, cat == miso, at, false) }
+  for (cat, at) in sightings { log.record(cat, cat == miso, at, false, 0s) }
   log
 }
 
@@ -24,10 +24,10 @@ test "two cats that are there together have one visit each" {
 
 test "a visit remembers that the lid was open at some time" {
   var log = VisitLog(1)
-  log.record(bandit, false, 1s, false)
+  log.record(bandit, false, 1s, false, 0s)
   expect not log.visits[0].found_lid_open
-  log.record(bandit, false, 2s, true)
-  log.record(bandit, false, 3s, false)
+  log.record(bandit, false, 2s, true, 0s)
+  log.record(bandit, false, 3s, false, 0s)
   expect log.visits[0].found_lid_open
 }
 
@@ -48,6 +48,17 @@ test "a visit that's dropped while it's going on is counted, and starts again" {
 
 test "a single sighting at an open lid is remembered" {
   var log = VisitLog(1)
-  log.record(bandit, false, 1s, true)
+  log.record(bandit, false, 1s, true, 0s)
   expect log.visits[0].found_lid_open
+}
+
+test "a visit only adds up the eating time between its own sightings" {
+  var log = VisitLog(1)
+  log.record(miso, true, 1s, true, 0s)
+  log.record(bandit, false, 2s, true, 0s)
+  for (at, eating_time) in [(3s, 2s), (4s, 1s), (7s, 3s)] {
+    log.record(miso, true, at, true, eating_time)
+  }
+
+  expect log.spans() == [(miso, 3s, 7s)] and log.visits[0].eating_time == 4s
 }
