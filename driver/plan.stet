@@ -1,0 +1,77 @@
+// When a cat may eat, and for how long.
+
+must only panic explicitly
+
+import ./clock { TimeOfDay, is_in_day }
+
+// `start` and `end` are times since midnight, and are under 24 hours. The meal is on from its start
+// until just before its end, which may be on the next day. If the two are equal, it lasts all day.
+// `allowance` is how much eating time the cat may have in it.
+pub data Meal { start: Duration, end: Duration, allowance: Duration }
+
+// The meals come every day, and may be listed in any order. A cat with none is kept out.
+pub type Plan = any_time | meals(List<Meal>)
+
+// Why a plan or a setting of the clock was refused.
+pub type Refusal = outside_day(Duration) | no_allowance(Meal) | overlap(Meal, Meal)
+
+Refusal is Shown {
+  fn text(self) -> Text {
+    match self {
+      :outside_day(time) => "a time of day has to be from 0 to under 24 hours, but one is {time}"
+      :no_allowance(meal) => "the meal at {meal.start_text()} needs an allowance of more than zero"
+      :overlap(first, second) =>
+        "the meals at {first.start_text()} and {second.start_text()} overlap"
+    }
+  }
+}
+
+fn Meal.start_text(self) -> Text {
+  "{(@start / 1h).zero_pad(2)}:{(@start / 1m % 60).zero_pad(2)}"
+}
+
+pub fn Meal.is_on(self, time: Duration) -> Bool {
+  if @start < @end { @start <= time < @end } else { time >= @start or time < @end }
+}
+
+// Two meals that share any time both cover the start of one of them.
+fn Meal.overlaps(self, other: Meal) -> Bool { @is_on(other.start) or other.is_on(@start) }
+
+pub fn checked_time(time: Duration) -> TimeOfDay fails Refusal {
+  claim succeeds == is_in_day(time)
+  claim if succeeds { result == time }
+
+  TimeOfDay.of(time) else fail :outside_day(time)
+}
+
+pub fn Plan.check(self) fails Refusal {
+  claim succeeds == @is_valid()
+
+  :meals(meals) = self else return
+  for at, meal in meals {
+    _ = checked_time(meal.start)
+    _ = checked_time(meal.end)
+    if meal.allowance <= 0s { fail :no_allowance(meal) }
+    if meals[..at].first_where(other => other.overlaps(meal)) is some(earlier) {
+      fail :overlap(earlier, meal)
+    }
+  }
+}
+
+// The claims are written in these terms, which share no code or constants with the above.
+
+// Whether `time` is less far past the meal's start than its end is, going round the clock.
+pub spec fn Meal.covers(self, time: Duration) -> Bool {
+  end = if @end > @start { @end } else { @end + 24h }
+  @start <= time < end or time + 24h < end
+}
+
+// Each meal is within the day and has an allowance, and none starts while another is on.
+pub spec fn Plan.is_valid(self) -> Bool {
+  :meals(meals) = self else return true
+  every at, meal in meals {
+    is_in_day(meal.start) and is_in_day(meal.end) and meal.allowance > 0s and every other in 0..at {
+      not meals[other].covers(meal.start) and not meal.covers(meals[other].start)
+    }
+  }
+}
