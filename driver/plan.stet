@@ -37,6 +37,17 @@ pub fn Meal.is_on(self, time: Duration) -> Bool {
 // Two meals that share any time both cover the start of one of them.
 fn Meal.overlaps(self, other: Meal) -> Bool { @is_on(other.start) or other.is_on(@start) }
 
+pub fn Plan.daily_meals(self) -> [Meal] {
+  match self {
+    :any_time => []
+    :meals(meals) => meals
+  }
+}
+
+pub fn Plan.meal_at(self, time: Duration) -> Meal? {
+  @daily_meals().first_where(meal => meal.is_on(time))
+}
+
 pub fn checked_time(time: Duration) -> TimeOfDay fails Refusal {
   claim succeeds == is_in_day(time)
   claim if succeeds { result == time }
@@ -47,7 +58,7 @@ pub fn checked_time(time: Duration) -> TimeOfDay fails Refusal {
 pub fn Plan.check(self) fails Refusal {
   claim succeeds == @is_valid()
 
-  :meals(meals) = self else return
+  meals = @daily_meals()
   for at, meal in meals {
     _ = checked_time(meal.start)
     _ = checked_time(meal.end)

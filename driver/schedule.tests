@@ -1,0 +1,116 @@
+import ./plan { Meal }
+
+const miso = Identity { number: 0x0ca7_f00d }
+const tofu = Identity { number: 0x70f0_0001 }
+const bandit = Identity { number: 0x0ca7_f00c }
+
+// Each meal has an allowance of a minute.
+fn meals(spans: [(Duration, Duration)]) -> Plan {
+  :meals(spans.map(((start, end)) => Meal { start, end, allowance: 1m }))
+}
+
+// It's 07:30, and Miso has just eaten for 40 s.
+fn after_eating(spans: [(Duration, Duration)]) -> Schedule {
+  var schedule = Schedule([tofu])
+  schedule.set_plan(miso, meals(spans))
+  schedule.advance(7h + 30m)
+  schedule.count(miso, 40s)
+  schedule
+}
+
+fn Schedule.set_clock_and_step(edit self, time: Duration) {
+  @set_clock(time)
+  @advance(0s)
+}
+
+test "start-up is midnight, allowed cats have any time, and others have no meals" {
+  schedule = after_eating([(7h, 8h)])
+  expect [miso, tofu, bandit].map(cat => schedule.time_left(cat))
+    == [:time(20s), :no_limit, :nothing]
+}
+
+test "a cat is due until her count reaches her allowance" {
+  var schedule = after_eating([(7h, 8h)])
+  schedule.count(miso, 20s - 1us)
+  expect schedule.time_left(miso) == :time(1us) and schedule.is_due(miso)
+  schedule.count(miso, 1us)
+  expect schedule.time_left(miso) == :nothing and not schedule.is_due(miso)
+}
+
+test "a meal that touches the last one starts a new count" {
+  var schedule = after_eating([(8h, 9h), (7h, 8h)])
+  schedule.advance(30m - 1us)
+  expect schedule.time_left(miso) == :time(20s)
+  schedule.advance(1us)
+  expect schedule.time_left(miso) == :time(1m)
+}
+
+test "so does the same meal, after a stall of a day or more" {
+  var schedule = after_eating([(7h, 8h)])
+  schedule.advance(each(23h + 30m, 24h, 2400h))
+  expect schedule.time_left(miso) == :time(1m)
+}
+
+test "setting the clock forward by under twelve hours reaches the times between" {
+  (time, left) = each(
+    (7h + 30m, 20s),
+    (8h - 1us, 20s),
+    (8h, 1m),
+    (19h + 30m - 1us, 1m),
+    (19h + 30m, 20s),
+    (7h + 30m - 1us, 20s),
+  )
+
+  var schedule = after_eating([(8h, 8h)])
+  schedule.set_clock_and_step(time)
+  expect schedule.time_left(miso) == :time(left)
+}
+
+test "setting it back into an earlier meal keeps the count, until a start is reached again" {
+  var schedule = after_eating([(6h, 7h), (7h, 8h)])
+  schedule.set_clock_and_step(each(6h, 6h + 59m))
+  expect schedule.time_left(miso) == :time(20s)
+  schedule.advance(1h)
+  expect schedule.time_left(miso) == :time(1m)
+}
+
+test "a new plan doesn't reset the count, even if its meal started since the last step" {
+  var schedule = after_eating([(7h, 8h)])
+  schedule.set_plan(miso, meals([(each(6h, 7h + 30m, 7h + 31m), 9h)]))
+  schedule.advance(2m)
+  expect schedule.time_left(miso) == :time(20s)
+}
+
+test "but nothing is counted or kept while no meal is on" {
+  var schedule = after_eating([(7h, 8h)])
+  schedule.set_plan(miso, each(Plan.any_time, meals([]), meals([(9h, 10h)])))
+  schedule.advance(1s)
+  schedule.count(miso, 5s)
+  schedule.set_plan(miso, meals([(7h, 8h)]))
+  schedule.advance(1s)
+  expect schedule.time_left(miso) == :time(1m)
+}
+
+test "changes wait for the next step, and then the latest of each take effect together" {
+  var schedule = after_eating([(7h, 8h)])
+  schedule.set_plan(miso, :any_time)
+  schedule.set_clock(12h)
+  schedule.set_plan(miso, meals([(5h, 6h)]))
+  schedule.set_clock(5h + 30m)
+  schedule.set_plan(bandit, :any_time)
+  expect schedule.time_left(miso) == :time(20s) and not schedule.is_due(bandit)
+
+  schedule.advance(10m)
+  expect schedule.time == 5h + 30m
+  expect schedule.time_left(miso) == :time(20s) and schedule.is_due(bandit)
+}
+
+test "a refusal changes nothing, not even a change that's waiting" {
+  var schedule = after_eating([(7h, 8h)])
+  schedule.set_plan(miso, :any_time)
+  schedule.set_clock(12h)
+  before = schedule
+  expect schedule.set_clock(each(-1us, 24h)) fails :outside_day(_)
+  expect schedule.set_plan(each(miso, bandit), meals([(1h, 1h), (2h, 3h)])) fails :overlap(_, _)
+  expect schedule == before
+}
