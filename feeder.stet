@@ -8,11 +8,14 @@ pub module
 must only panic explicitly
 
 import ./driver/decoder
+import ./driver/diet
 import ./driver/eating { EatingTimer }
 import ./driver/hold { Hold }
 import ./driver/lid { Lid }
+import ./driver/plan
 import ./driver/presence { Demand, Presence }
-import ./driver/reader { Reader }
+import ./driver/reader { Read, Reader }
+import ./driver/schedule { Schedule }
 import ./driver/visits { VisitLog }
 import ./hardware { Antenna, Motor }
 import ./tag
@@ -20,6 +23,10 @@ import ./tag
 pub type Identity = tag.Identity
 pub type Visit = visits.Visit
 pub type Capacity = visits.Capacity
+pub type Plan = plan.Plan
+pub type Meal = plan.Meal
+pub type Refusal = plan.Refusal
+pub type TimeLeft = diet.TimeLeft
 
 pub type Feeder {
   reader: Reader,
@@ -27,6 +34,7 @@ pub type Feeder {
   lid: Lid,
   log: VisitLog,
   timer: EatingTimer,
+  schedule: Schedule,
   hold: Hold = :off,
   last_step: Duration = 0s,
 }
@@ -39,10 +47,9 @@ pub type Feeder {
   // No step leaves the motor opening a forced lid once 200 ms have passed since it reversed.
   claim if @lid.is_forced and @lid.motion == :opening { @last_step - @lid.since < 200ms }
 
-  // The visits are in order of arrival, and each says rightly whether its cat is allowed.
+  // The visits are in order of arrival.
   claim every at in 1..@log.visits.size { @log.visits[at - 1].arrived <= @log.visits[at].arrived }
   claim every visit in @log.visits { visit.arrived <= visit.last_seen <= @reader.last_read }
-  claim every visit in @log.visits { visit.is_allowed == @presence.allowed.has(visit.cat) }
 
   // No method, even one that's added later, loses a visit without counting it.
   claim every pub method {
@@ -74,10 +81,14 @@ pub type Feeder {
 claim never uses Antenna except [Feeder.step]
 claim never uses Motor except [Feeder.step]
 
-// The lid opens for any of the `allowed` cats, and for no others. Only the latest `max_visits`
-// visits are kept. The new driver may take over a board from another at any time.
+// The `allowed` cats may eat at any time, and all others have no meals, until they're given plans.
+// Only the latest `max_visits` visits are kept. The new driver may take over a board from another
+// at any time.
 pub fn Feeder.new(take allowed: List<Identity>, max_visits: Capacity = 256) -> Feeder {
-  claim result.presence.allowed == old allowed
+  claim every cat: Identity {
+    result.time_left(cat) == if (old allowed).has(cat) { :no_limit } else { :nothing }
+  }
+
   claim every slot in result.presence.recent { slot is none }
   claim identical(result.reader, Reader.new()) and identical(result.lid, Lid.new())
   claim identical(result.log, VisitLog.new(max_visits))
@@ -85,10 +96,11 @@ pub fn Feeder.new(take allowed: List<Identity>, max_visits: Capacity = 256) -> F
 
   Feeder {
     reader: Reader.new(),
-    presence: Presence.new(allowed),
+    presence: Presence.new(),
     lid: Lid.new(),
     log: VisitLog.new(max_visits),
     timer: EatingTimer.new(),
+    schedule: Schedule.new(allowed),
   }
 }
 
@@ -106,19 +118,19 @@ pub fn Feeder.step(edit self, now: Duration) -> Duration uses hardware.Antenna, 
   claim Antenna.finish_read called or identical(@presence, old @presence)
   claim Antenna.finish_read never called
     or (@presence.recent[0] is some(read)
-      and @presence.follows(old @presence, read)
+      and @presence.follows(old @presence, Read { at: read.at, cat: read.cat }, @has_read_due_cat())
       and last decoder.decode returned cat
       and cat == read.cat
       and read.at == old @reader.last_read)
 
-  // The lid opens only on a second read of an allowed cat, or to back away from something.
+  // The lid opens only on a second read of a cat who's due, or to back away from something.
   claim Motor.drive(:opening) never called
-    or (Antenna.finish_read called and @presence.has_two_allowed_reads(now))
+    or (Antenna.finish_read called and @has_two_due_reads(now))
     or (old @lid).is_closing_on_something(now)
 
-  // It never starts closing while an allowed cat is still detected.
+  // It never starts closing while a served cat is still detected.
   claim Motor.drive(:closing) never called
-    or (Antenna.finish_read called and @presence.has_lost_every_allowed_cat(now))
+    or (Antenna.finish_read called and @presence.has_lost_every_served_cat(now))
 
   // It reverses on resistance, which is looked for at every step, and every 10 ms as it moves.
   claim Motor.sense.calls.size == 1
@@ -140,10 +152,10 @@ pub fn Feeder.step(edit self, now: Duration) -> Duration uses hardware.Antenna, 
   // The lid is always asked to move when the reads call for it. Nothing else asks it to open, which
   // would stop it from being forced.
   claim Antenna.finish_read never called
-    or ((not @presence.has_two_allowed_reads(now) or Lid.step(demand: :open) called)
-      and (not @presence.has_lost_every_allowed_cat(now) or Lid.step(demand: :close) called))
+    or ((not @has_two_due_reads(now) or Lid.step(demand: :open) called)
+      and (not @presence.has_lost_every_served_cat(now) or Lid.step(demand: :close) called))
   claim Lid.step(demand: :open) never called
-    or (Antenna.finish_read called and @presence.has_two_allowed_reads(now))
+    or (Antenna.finish_read called and @has_two_due_reads(now))
 
   // A hold runs for two minutes from the step after it's asked for, and the lid is told just that.
   claim (@hold != :off) == (old @hold).covers(now)
@@ -159,10 +171,10 @@ pub fn Feeder.step(edit self, now: Duration) -> Duration uses hardware.Antenna, 
     or @lid.position == :shut
     or (old @lid.last_blocked is some(time) and now - time < 3s)
 
-  // Every round reads while the lid isn't shut or an allowed cat is detected, and only then is the
+  // Every round reads while the lid isn't shut or a served cat is detected, and only then is the
   // reader made to.
   claim before Reader.step(_, _, is_forced) {
-    is_forced == (old @lid.position != :shut or (old @presence).has_an_allowed_read())
+    is_forced == (old @lid.position != :shut or (old @presence).has_a_served_read())
   }
 
   // Each read that identifies a cat is a sighting in the list of visits, which nothing else
@@ -171,7 +183,7 @@ pub fn Feeder.step(edit self, now: Duration) -> Duration uses hardware.Antenna, 
     (at, is_lid_open) = (old @reader.last_read, old @lid.position != :shut)
     @timer.follows(old @timer, cat, at, is_lid_open) and @log.follows(old @log, Visit {
       cat,
-      is_allowed: @presence.allowed.has(cat),
+      is_allowed: @time_left(cat) != :nothing,
       arrived: at,
       last_seen: at,
       found_lid_open: is_lid_open,
@@ -182,9 +194,8 @@ pub fn Feeder.step(edit self, now: Duration) -> Duration uses hardware.Antenna, 
   }
 
   // The owner can see each cat that the lid was asked to open for, and when it last met resistance.
-  claim Lid.step(demand: :open) never called or any visit in @visits() {
-    @presence.allowed.has(visit.cat) and now - visit.last_seen <= 3s
-  }
+  claim Lid.step(demand: :open) never called
+    or any visit in @visits() { visit.is_allowed and now - visit.last_seen <= 3s }
 
   claim if (old @lid).is_closing_on_something(now) or (old @lid).is_opening_on_something(now) {
     @last_blocked() == now
@@ -204,20 +215,23 @@ pub fn Feeder.step(edit self, now: Duration) -> Duration uses hardware.Antenna, 
       min(@reader.due_time(), now + 10ms)
     }
 
+  @schedule.advance(now - @last_step)
   @last_step = now
 
   // A lid that isn't shut needs reads before it can close, even if it was pried open.
-  must_read = @lid.position != :shut or @presence.hears_allowed_cat()
+  must_read = @lid.position != :shut or @presence.hears_served_cat()
   var demand: Demand = :stay
   if @reader.step(now, must_read) is some(read) {
-    demand = @presence.record(read, now)
-
     // A read that's collected too late to move the lid still shows who was there when it ran.
-    if @presence.confirmed_cat(read.at) is some(cat) {
+    if @presence.confirmed_cat(read, read.at) is some(cat) {
       is_lid_open = @lid.position != :shut
       eating_time = @timer.record(cat, read.at, is_lid_open)
-      @log.record(cat, @presence.allowed.has(cat), read.at, is_lid_open, eating_time)
+      @schedule.count(cat, eating_time)
+      @log.record(cat, @schedule.is_due(cat), read.at, is_lid_open, eating_time)
     }
+
+    is_due = read.cat is some(cat) and @schedule.is_due(cat)
+    demand = @presence.record(read, now, is_due)
   }
 
   @hold = @hold.at(now)
@@ -225,6 +239,19 @@ pub fn Feeder.step(edit self, now: Duration) -> Duration uses hardware.Antenna, 
   wake_time = @reader.wake_time()
   min(wake_time, @lid.wake_time(now) else wake_time)
 }
+
+// Sets the time of day that it will be at the next step, as the time since midnight, which has to
+// be under 24 hours. Until it's set, start-up counts as midnight.
+pub fn Feeder.set_clock(edit self, time: Duration) fails Refusal { @schedule.set_clock(time) }
+
+// Replaces a cat's plan from the next step. What she has eaten still counts, so long as one of her
+// meals is on. A plan that's refused changes nothing.
+pub fn Feeder.set_plan(edit self, cat: Identity, take plan: Plan) fails Refusal {
+  @schedule.set_plan(cat, plan)
+}
+
+// How much eating time a cat had left at the last step.
+pub fn Feeder.time_left(self, cat: Identity) -> TimeLeft { @schedule.time_left(cat) }
 
 // Keeps the lid from starting to close for two minutes from the next step, so that the bowl can be
 // filled. It doesn't open the lid, which is lifted by hand. Asking again starts the time again.
@@ -250,3 +277,13 @@ pub fn Feeder.dropped_visits(self) -> Size { @log.dropped }
 
 // When the lid last met resistance, so that the owner can be told of one that keeps jamming.
 pub fn Feeder.last_blocked(self) -> Duration? { @lid.last_blocked }
+
+// The newest read found a cat who's due.
+spec fn Feeder.has_read_due_cat(self) -> Bool {
+  @presence.recent[0] is some(read) and read.cat is some(cat) and @time_left(cat) != :nothing
+}
+
+// And one from the last three seconds found her too, whether or not she was due then.
+spec fn Feeder.has_two_due_reads(self, now: Duration) -> Bool {
+  @has_read_due_cat() and @presence.has_two_reads(now)
+}

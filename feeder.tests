@@ -118,7 +118,7 @@ test "with no allowed cats, the lid stays shut" {
 test "one read of Miso as she runs past isn't enough" {
   var kitchen = Kitchen {}
   kitchen.expect_lid_stays(0, 400ms, [Cat { tag: miso }])
-  expect kitchen.feeder.presence.hears_allowed_cat()
+  expect kitchen.feeder.presence.hears_served_cat()
   kitchen.expect_lid_stays(0, 10s, [Cat { tag: bandit }])
   expect kitchen.feeder.visits().map(visit => visit.cat) == [bandit]
 }

@@ -32,7 +32,7 @@ pub type Lid {
   // The last step left the lid shut and at rest, with no hold, so only force can have moved it.
   pub readonly was_left_shut: Bool = false,
 
-  // Something pried the lid from shut, and no allowed cat has called for it since.
+  // Something pried the lid from shut, and no due cat has called for it since.
   pub readonly is_forced: Bool = false,
 
   // The lid was forced when it reversed, so it will stop early, even if it's knocked shut
@@ -97,7 +97,7 @@ pub fn Lid.step(edit self, now: Duration, demand: Demand, is_held: Bool) {
     @is_forced == (old @is_forced or old @was_left_shut)
   }
 
-  // Only a lid that's forced as it reverses is cut short, and an allowed cat overrules that.
+  // Only a lid that's forced as it reverses is cut short, and a due cat overrules that.
   claim @is_letting_go
     == (@motion == :opening
       and demand != :open

@@ -1,4 +1,4 @@
-// Works out from the latest reads whether an allowed cat has come, or has gone.
+// Works out from the latest reads whether a cat who's due has come, and who is still being served.
 
 must only panic explicitly
 
@@ -15,67 +15,86 @@ const read_lifetime = 3s
 // What the reads ask of the lid.
 pub type Demand = open | close | stay
 
-// `recent` has the newest read first. It only holds none until enough reads have been made.
-pub type Presence { pub readonly allowed: List<Identity>, pub readonly recent: [Read?; reads_kept] }
+// A read, and whether it found a cat who was served. Nothing that happens later changes that.
+pub data RecentRead { at: Duration, cat: Identity?, is_served: Bool }
 
-pub fn Presence.new(take allowed: List<Identity>) -> Presence {
-  claim result.allowed == old allowed
+// `recent` has the newest read first. It only holds none until enough reads have been made.
+pub type Presence { pub readonly recent: [RecentRead?; reads_kept] }
+
+pub fn Presence.new() -> Presence {
   claim every slot in result.recent { slot is none }
 
-  Presence { allowed, recent: [none; reads_kept] }
+  Presence { recent: [none; reads_kept] }
 }
 
-// Adds a read that has just finished.
-pub fn Presence.record(edit self, read: Read, now: Duration) -> Demand {
-  claim @follows(old self, read)
-  claim (result == :open) == @has_two_allowed_reads(now)
-  claim (result == :close) == @has_lost_every_allowed_cat(now)
+// Adds a read that has just finished. `is_due` is about the cat that it found, if any.
+pub fn Presence.record(edit self, read: Read, now: Duration, is_due: Bool) -> Demand {
+  claim @follows(old self, read, is_due)
+  claim (result == :open) == (is_due and @has_two_reads(now))
+  claim (result == :close) == @has_lost_every_served_cat(now)
 
+  is_confirmed = @confirmed_cat(read, now) is not none
+  is_served = read.cat is some(cat) and (is_due or @is_serving(cat))
   for at in reverse 1..reads_kept { @recent[at] = @recent[at - 1] }
-  @recent[0] = read
+  @recent[0] = RecentRead { at: read.at, cat: read.cat, is_served }
 
-  if @confirmed_cat(now) is some(cat) and @allowed.has(cat) { return :open }
+  if is_confirmed and is_due { return :open }
   has_enough_reads = @recent.all(slot => slot is not none)
-  if has_enough_reads and is_fresh(read, now) and not @hears_allowed_cat() { :close } else { :stay }
+  if has_enough_reads and is_fresh(read.at, now) and not @hears_served_cat() {
+    :close
+  } else {
+    :stay
+  }
 }
 
-// The cat in the newest read, allowed or not, if an earlier read agrees. Reads of nobody or of
-// another cat may come between the two, as they do when a tag is weak or two cats jostle.
-pub fn Presence.confirmed_cat(self, now: Duration) -> Identity? {
-  claim if @recent[0] is some(newest) and newest.at == now { result == @identified_cat() }
+// The cat in a read that's about to be recorded, due or not, if an earlier read agrees. Reads of
+// nobody or of another cat may come between the two, as they do when a tag is weak or two cats
+// jostle.
+pub fn Presence.confirmed_cat(self, read: Read, now: Duration) -> Identity? {
+  cat = try read.cat
 
-  cat = try (try @recent[0]).cat
-  for at in 1..reads_kept {
-    if @recent[at] is some(read) and read.cat == cat and is_fresh(read, now) { return cat }
+  // The new read is one of the twelve, so the oldest no longer counts.
+  for at in 0..reads_kept - 1 {
+    if @recent[at] is some(first) and first.cat == cat and is_fresh(first.at, now) { return cat }
   }
 
   none
 }
 
-// Whether any recent read found an allowed cat. One is enough to keep the lid from closing.
-pub fn Presence.hears_allowed_cat(self) -> Bool {
-  @recent.any(slot => slot is some(read) and read.cat is some(cat) and @allowed.has(cat))
+// Whether any recent read found a served cat. One is enough to keep the lid from closing.
+pub fn Presence.hears_served_cat(self) -> Bool {
+  @recent.any(slot => slot is some(read) and read.is_served)
 }
 
-fn is_fresh(read: Read, now: Duration) -> Bool { now - read.at <= read_lifetime }
+fn Presence.is_serving(self, cat: Identity) -> Bool {
+  @recent.any(slot => slot is some(read) and read.cat == cat and read.is_served)
+}
+
+fn is_fresh(read_at: Duration, now: Duration) -> Bool { now - read_at <= read_lifetime }
 
 // The claims are written in these terms, which share no code or constants with the above.
 
-// Whether this is `earlier` with one more read.
-pub spec fn Presence.follows(self, earlier: Presence, read: Read) -> Bool {
-  @allowed == earlier.allowed
-    and @recent[0] == read
+// Whether this is `earlier` with one more read. Its cat is served if she was already, or if this
+// read `starts_serving` her.
+pub spec fn Presence.follows(self, earlier: Presence, read: Read, starts_serving: Bool) -> Bool {
+  is_served = read.cat is some(cat) and (starts_serving or earlier.serves(cat))
+  @recent[0] == RecentRead { at: read.at, cat: read.cat, is_served }
     and every at in 1..12 { @recent[at] == earlier.recent[at - 1] }
 }
 
-// One of the last twelve reads found an allowed identity.
-pub spec fn Presence.has_an_allowed_read(self) -> Bool {
+// One of the last twelve reads found this cat while she was served.
+pub spec fn Presence.serves(self, cat: Identity) -> Bool {
   any at in 0..12 {
-    @recent[at] is some(read) and read.cat is some(cat) and @allowed.has(cat)
+    @recent[at] is some(read) and read.cat == cat and read.is_served
   }
 }
 
-// The cat in the newest read, allowed or not, if one up to three seconds before it found her too.
+// One of the last twelve reads found a served cat.
+pub spec fn Presence.has_a_served_read(self) -> Bool {
+  any at in 0..12 { @recent[at] is some(read) and read.is_served }
+}
+
+// The cat in the newest read, due or not, if one up to three seconds before it found her too.
 pub spec fn Presence.identified_cat(self) -> Identity? {
   second = @recent[0] else return none
   was_read_before = any at in 1..12 {
@@ -85,16 +104,16 @@ pub spec fn Presence.identified_cat(self) -> Identity? {
   if was_read_before { second.cat } else { none }
 }
 
-// The newest read and one from the last three seconds both found the same allowed identity.
-pub spec fn Presence.has_two_allowed_reads(self, now: Duration) -> Bool {
-  @recent[0] is some(second) and second.cat is some(cat) and @allowed.has(cat) and any at in 1..12 {
+// The newest read and one from the last three seconds both found the same identity.
+pub spec fn Presence.has_two_reads(self, now: Duration) -> Bool {
+  @recent[0] is some(second) and second.cat is some(cat) and any at in 1..12 {
     @recent[at] is some(first) and first.cat == cat and now - first.at <= 3s
   }
 }
 
-// Twelve reads in a row, the last of them in the last three seconds, found no allowed identity.
-pub spec fn Presence.has_lost_every_allowed_cat(self, now: Duration) -> Bool {
-  @recent[0] is some(newest) and now - newest.at <= 3s and every at in 0..12 {
-    @recent[at] is some(read) and not (read.cat is some(cat) and @allowed.has(cat))
-  }
+// Twelve reads in a row, the last of them in the last three seconds, found no served cat.
+pub spec fn Presence.has_lost_every_served_cat(self, now: Duration) -> Bool {
+  @recent[0] is some(newest)
+    and now - newest.at <= 3s
+    and every at in 0..12 { @recent[at] is some(read) and not read.is_served }
 }

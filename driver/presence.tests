@@ -4,19 +4,20 @@ const tofu = Identity { number: 0x70f0_0001 }
 // This is one bit away from Miso's, and isn't allowed.
 const bandit = Identity { number: 0x0ca7_f00c }
 
-// Each letter is a read: a cat's initial, or a dot for nobody. Each letter of the result is what
-// that read asked for: o to open, c to close, or a dot to stay.
+// Each letter is a read: a cat's initial, or a dot for nobody. Miso and Tofu are due, except that M
+// is Miso when she isn't. Each letter of the result is what that read asked for: o to open, c to
+// close, or a dot to stay.
 fn demands(reads: Str, gap: Duration = 250ms) -> Text {
-  var presence = Presence([miso, tofu]), letters = ""
+  var presence = Presence.new(), letters = ""
   for index, letter in reads.bytes {
     cat: Identity? = match letter {
-      'm' => miso
+      'm' | 'M' => miso
       't' => tofu
       'b' => bandit
       else => none
     }
 
-    demand = presence.record(Read { at: gap * index, cat }, gap * index)
+    demand = presence.record(Read { at: gap * index, cat }, gap * index, letter is 'm' | 't')
     letters.add(match demand {
       :open => "o"
       :close => "c"
@@ -56,8 +57,23 @@ test "a single read of an allowed cat starts that count again" {
 }
 
 test "a read that was collected long after it ran moves nothing" {
-  var presence = Presence([miso])
+  var presence = Presence.new()
   cat: Identity? = each(some(miso), none)
-  for _ in 0..reads_kept { _ = presence.record(Read { at: 0s, cat }, 0s) }
-  expect presence.record(Read { at: 1s, cat }, 1h) == :stay
+  for _ in 0..reads_kept { _ = presence.record(Read { at: 0s, cat }, 0s, cat == miso) }
+  expect presence.record(Read { at: 1s, cat }, 1h, cat == miso) == :stay
+}
+
+test "a cat only has to be due at the second read, and being served doesn't open the lid" {
+  expect demands("MMm") == "..o"
+  expect demands("mMM") == "..."
+}
+
+test "a cat who's no longer due is served until twelve reads in a row have missed her" {
+  expect demands("mMMMMMMMMMMMMMMMMMMMM") == "....................."
+  expect demands("m...........M............") == "........................c"
+  expect demands("m............MM") == "............ccc"
+}
+
+test "she isn't served because another cat is" {
+  expect demands("ttMMMMMMMMMMMMM") == ".o...........cc"
 }

@@ -9,9 +9,10 @@ const longest_pause = 10s
 
 pub type Capacity = Int where it >= 1
 
-// The times are of the first and last sightings. `found_lid_open` says whether the lid was open at
-// any of them, even partly, so for a cat that isn't allowed, it's a chance that she had to steal.
-// `eating_time` is how much of the time between the sightings she spent at an open lid.
+// The times are of the first and last sightings, since start-up. `is_allowed` says whether the cat
+// was due at any of them. `found_lid_open` says whether the lid was open at any, even partly, so
+// for a cat that isn't allowed, it's a chance that she had to steal. `eating_time` is how much of
+// the time between them she spent at an open lid.
 pub data Visit {
   cat: Identity,
   is_allowed: Bool,
@@ -40,21 +41,23 @@ pub fn VisitLog.new(capacity: Capacity) -> VisitLog {
 pub fn VisitLog.record(
   edit self,
   cat: Identity,
-  is_allowed: Bool,
+  is_due: Bool,
   at: Duration,
   is_lid_open: Bool,
   eating_time: Duration,
 ) {
   claim @follows(old self, Visit {
     cat,
-    is_allowed,
+    is_allowed: is_due,
     arrived: at,
     last_seen: at,
     found_lid_open: is_lid_open,
     eating_time,
   })
 
-  claim any visit in @visits { visit.cat == cat and visit.last_seen == at }
+  claim any visit in @visits {
+    visit.cat == cat and visit.last_seen == at and (visit.is_allowed or not is_due)
+  }
 
   // A visit only leaves the list when that's full, and then it's counted.
   claim @visits.size + @dropped >= old @visits.size + old @dropped
@@ -63,6 +66,7 @@ pub fn VisitLog.record(
   latest = @visits.find_last_where(visit => visit.cat == cat)
   if latest is some(index) and at - @visits[index].last_seen <= longest_pause {
     edit visit = @visits[index]
+    visit.is_allowed = visit.is_allowed or is_due
     visit.last_seen = at
     visit.found_lid_open = visit.found_lid_open or is_lid_open
     visit.eating_time += eating_time
@@ -76,7 +80,7 @@ pub fn VisitLog.record(
 
   @visits.push(Visit {
     cat,
-    is_allowed,
+    is_allowed: is_due,
     arrived: at,
     last_seen: at,
     found_lid_open: is_lid_open,
@@ -120,6 +124,7 @@ spec fn is_current(visits: [Visit], at: Int, sighting: Visit) -> Bool {
 spec fn extended(visit: Visit, sighting: Visit) -> Visit {
   Visit {
     ..visit,
+    is_allowed: visit.is_allowed or sighting.is_allowed,
     last_seen: sighting.last_seen,
     found_lid_open: visit.found_lid_open or sighting.found_lid_open,
     eating_time: visit.eating_time + sighting.eating_time,

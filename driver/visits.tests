@@ -62,3 +62,12 @@ test "a visit only adds up the eating time between its own sightings" {
 
   expect log.spans() == [(miso, 3s, 7s)] and log.visits[0].eating_time == 4s
 }
+
+test "a visit is allowed if its cat was due at any sighting" {
+  var log = VisitLog(1)
+  due_at = each(1s, 2s, 3s)
+  for at in [1s, 2s, 3s] {
+    log.record(miso, at == due_at, at, false, 0s)
+    expect log.visits[0].is_allowed == (at >= due_at)
+  }
+}

@@ -1,0 +1,207 @@
+// Mornings with meal times, on the simulator.
+
+import feeder { Feeder, Identity, Meal, Plan, TimeLeft, Visit }
+import ../simulator { Board, Cat, Obstacle }
+
+const miso = Identity { number: 0x0ca7_f00d }
+const tofu = Identity { number: 0x70f0_0001 }
+const bandit = Identity { number: 0x0ca7_f00c }
+
+// The time of day that's written as "07:01" or "07:01:30".
+fn time(text: Str) -> Duration {
+  var total = 0s, unit = 1h
+  for part in text.split(':') {
+    total += unit * (part.to_int() else panic("that's no time of day"))
+    unit = unit / 60
+  }
+
+  total
+}
+
+fn meal(start: Str, end: Str, allowance: Duration = 60s) -> Meal {
+  Meal { start: time(start), end: time(end), allowance }
+}
+
+fn breakfasts(first_allowance: Duration = 60s) -> Plan {
+  :meals([meal("07:00", "07:10", first_allowance), meal("07:20", "07:30")])
+}
+
+// `clock` is the time of day, which these tests keep for themselves.
+type Kitchen {
+  driver: Feeder = Feeder.new([tofu]),
+  board: Board = Board.new(),
+  clock: Duration = 0s,
+}
+
+fn Kitchen.new(clock: Str = "06:59", take plan: Plan = breakfasts()) -> Kitchen {
+  var kitchen = Kitchen {}
+  kitchen.set_clock(clock)
+  kitchen.driver.set_plan(miso, plan)
+  kitchen
+}
+
+fn Kitchen.set_clock(edit self, clock: Str) {
+  @clock = time(clock)
+  @driver.set_clock(@clock)
+}
+
+// Runs until a time later today, and returns the least and the most that the lid was open
+// meanwhile.
+fn Kitchen.watch(edit self, end: Str, cat: Identity? = none) -> (Int, Int) {
+  expect time(end) > @clock
+  @board.cats = if cat is none { [] } else { [Cat { tag: cat }] }
+  var least = @board.lid.percent_open(), most = least
+  for _ in 0..(time(end) - @clock) / 50ms {
+    // A step's probes may take the board a little past the end of a run, which mustn't add up.
+    @board.run(edit @driver, @board.now.round_down(50ms) + 50ms - @board.now)
+    (least, most) = (min(least, @board.lid.percent_open()), max(most, @board.lid.percent_open()))
+  }
+
+  @clock = time(end)
+  (least, most)
+}
+
+fn Kitchen.until(edit self, end: Str, cat: Identity? = none) { _ = @watch(end, cat) }
+
+fn Kitchen.expect_shut_until(edit self, end: Str, cat: Identity? = none) {
+  expect @watch(end, cat) == (0, 0)
+}
+
+fn Kitchen.expect_open_until(edit self, end: Str, cat: Identity? = none) {
+  expect @watch(end, cat) == (100, 100)
+}
+
+fn Kitchen.expect_shut_by(edit self, end: Str, cat: Identity? = none) {
+  @until(end, cat)
+  expect @board.lid.position() == :shut
+}
+
+// Whether the lid opens for a cat who's there between these times. It opens fully, or not at all.
+fn Kitchen.lets_in(edit self, cat: Identity, start: Str, end: Str) -> Bool {
+  @expect_shut_by(start)
+  (_, most) = @watch(end, cat)
+  expect most is 0 | 100
+  most == 100
+}
+
+fn Kitchen.visit(self, at: Int) -> Visit { @driver.visits()[at] }
+fn Kitchen.allowed(self) -> List<Bool> { @driver.visits().map(visit => visit.is_allowed) }
+
+test "Miso waits for her meal, is let in when it starts, and has the rest of her allowance left" {
+  var kitchen = Kitchen.new()
+  kitchen.expect_shut_until("06:59:10")
+  kitchen.expect_shut_until("07:00", miso)
+  kitchen.until("07:00:04", miso)
+  kitchen.expect_open_until("07:00:30", miso)
+  kitchen.expect_shut_by("07:00:35")
+  kitchen.expect_shut_until("07:01")
+
+  eaten = kitchen.visit(0).eating_time
+  expect kitchen.allowed() == [true] and 26s <= eaten <= 30s
+  expect [miso, tofu, bandit].map(cat => kitchen.driver.time_left(cat))
+    == [:time(60s - eaten), :no_limit, :nothing]
+  kitchen.expect_shut_until("07:15")
+  expect kitchen.driver.time_left(miso) == :nothing
+}
+
+test "she finishes the visit in which her allowance runs out, and then waits for her next meal" {
+  var kitchen = Kitchen.new()
+  expect kitchen.lets_in(miso, "07:01", "07:01:40")
+  expect kitchen.lets_in(miso, "07:03", "07:03:02")
+  kitchen.expect_open_until("07:03:40", miso)
+  kitchen.expect_shut_by("07:03:45")
+  expect not kitchen.lets_in(miso, "07:05", "07:05:40")
+  expect kitchen.lets_in(miso, "07:21", "07:21:40")
+
+  expect kitchen.allowed() == [true, true, false, true]
+  expect [0, 1, 3].all(at => 38s <= kitchen.visit(at).eating_time <= 40s)
+  expect kitchen.visit(2).eating_time == 0s
+}
+
+test "she eats on past the end of her meal, and later the antenna rests while she sits there" {
+  var kitchen = Kitchen.new()
+  expect kitchen.lets_in(miso, "07:09:50", "07:09:52")
+  kitchen.expect_open_until("07:12", miso)
+  kitchen.expect_shut_by("07:12:05")
+  expect 128s <= kitchen.visit(0).eating_time <= 130s
+
+  kitchen.expect_shut_until("07:13")
+  antenna_time = kitchen.board.antenna_time
+  kitchen.expect_shut_until("07:19", miso)
+  expect kitchen.board.antenna_time - antenna_time < 6m * 3 / 100
+}
+
+test "outside her meals she's treated like the thief, after Tofu and when she pries the lid" {
+  var kitchen = Kitchen.new()
+  expect kitchen.lets_in(tofu, "06:59:10", "06:59:30")
+  kitchen.expect_shut_by("06:59:35", miso)
+  kitchen.expect_shut_until("06:59:40", miso)
+  if each(false, true) {
+    kitchen.board.lid.force_to(1)
+    kitchen.board.lid.under = Obstacle { percent_open: 1, load_grams: 400 }
+    (_, most) = kitchen.watch("06:59:55", miso)
+    expect most <= 25 and kitchen.driver.last_blocked() is not none
+  } else {
+    kitchen.expect_shut_until("06:59:55", miso)
+    expect 2s <= kitchen.visit(1).eating_time <= 5s
+  }
+
+  expect kitchen.allowed() == [true, false] and kitchen.visit(1).found_lid_open
+}
+
+test "new plans keep the counts and the visits, and don't close the lid on a cat" {
+  var kitchen = Kitchen.new()
+  expect kitchen.lets_in(miso, "07:01", "07:01:40")
+  kitchen.until("07:02")
+  kitchen.driver.set_plan(miso, breakfasts(first_allowance: 30s))
+  expect not kitchen.lets_in(miso, "07:03", "07:03:40")
+  kitchen.until("07:04")
+  kitchen.driver.set_plan(miso, breakfasts(first_allowance: 120s))
+  kitchen.until("07:04:01")
+  expect kitchen.driver.time_left(miso) is :time(left) and 80s <= left <= 82s
+  expect kitchen.lets_in(miso, "07:05", "07:05:40")
+
+  expect kitchen.lets_in(tofu, "07:06", "07:06:30")
+  kitchen.driver.set_plan(tofu, :meals([]))
+  kitchen.expect_open_until("07:07", tofu)
+  expect not kitchen.lets_in(tofu, "07:08", "07:08:10")
+
+  kitchen.until("07:09")
+  kitchen.driver.set_plan(bandit, :any_time)
+  expect kitchen.lets_in(bandit, "07:10", "07:10:10")
+  expect kitchen.driver.visits().map(visit => visit.cat) == [miso, miso, miso, tofu, tofu, bandit]
+  expect kitchen.allowed() == [true, false, true, true, false, true]
+}
+
+test "a plan that's refused leaves the old one, and meals may touch" {
+  var kitchen = Kitchen.new()
+  (first, second) = each(
+    (meal("07:00", "08:00"), meal("07:59", "09:00")),
+    (meal("23:00", "01:00"), meal("00:30", "02:00")),
+    (meal("05:00", "05:00"), meal("12:00", "13:00")),
+    (meal("12:00", "13:00"), meal("05:00", "05:00")),
+  )
+
+  expect kitchen.driver.set_plan(miso, :meals([first, second])) fails :overlap(_, _)
+  expect kitchen.driver.set_plan(miso, :meals([meal("07:00", "08:00", 0s)])) fails :no_allowance(_)
+  expect kitchen.driver.set_plan(miso, :meals([meal("07:00", "24:00")])) fails :outside_day(_)
+  expect kitchen.driver.set_clock(24h) fails :outside_day(_)
+  kitchen.until("07:01")
+  expect kitchen.driver.time_left(miso) == :time(60s)
+
+  kitchen.driver.set_plan(miso, :meals([meal("08:00", "09:00"), meal("07:00", "08:00", 5s)]))
+  kitchen.until("07:01:01")
+  expect kitchen.driver.time_left(miso) == :time(5s)
+}
+
+test "setting the clock only renews her allowance if it goes forward over the start of a meal" {
+  (start, end, is_renewed) = each(("00:00", "00:00", true), ("23:00", "01:00", false))
+  var kitchen = Kitchen.new("23:50", :meals([meal(start, end, 30s)]))
+  expect kitchen.lets_in(miso, "23:51", "23:51:40")
+  kitchen.until("23:53")
+  kitchen.set_clock("23:52")
+  expect not kitchen.lets_in(miso, "23:54", "23:54:10")
+  kitchen.until("23:59")
+  kitchen.set_clock("00:01")
+  expect kitchen.lets_in(miso, "00:02", "00:02:10") == is_renewed
+}
