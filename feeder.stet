@@ -13,7 +13,7 @@ import ./driver/eating { EatingTimer }
 import ./driver/hold { Hold }
 import ./driver/lid { Lid }
 import ./driver/plan
-import ./driver/presence { Demand, Presence }
+import ./driver/presence { Demand, Presence, Standing }
 import ./driver/reader { Read, Reader }
 import ./driver/schedule { Schedule }
 import ./driver/visits { VisitLog }
@@ -118,7 +118,11 @@ pub fn Feeder.step(edit self, now: Duration) -> Duration uses hardware.Antenna, 
   claim Antenna.finish_read called or identical(@presence, old @presence)
   claim Antenna.finish_read never called
     or (@presence.recent[0] is some(read)
-      and @presence.follows(old @presence, Read { at: read.at, cat: read.cat }, @has_read_due_cat())
+      and @presence.follows(
+        old @presence,
+        Read { at: read.at, cat: read.cat },
+        @has_read_due_cat() or (not old @lid.has_been_shut and @has_read_cat_with_meals()),
+      )
       and last decoder.decode returned cat
       and cat == read.cat
       and read.at == old @reader.last_read)
@@ -230,14 +234,21 @@ pub fn Feeder.step(edit self, now: Duration) -> Duration uses hardware.Antenna, 
       @log.record(cat, @schedule.is_due(cat), read.at, is_lid_open, eating_time)
     }
 
-    is_due = read.cat is some(cat) and @schedule.is_due(cat)
-    demand = @presence.record(read, now, is_due)
+    demand = @presence.record(read, now, standing_of(read, @schedule, @lid))
   }
 
   @hold = @hold.at(now)
   @lid.step(now, demand, is_held: @hold != :off)
   wake_time = @reader.wake_time()
   min(wake_time, @lid.wake_time(now) else wake_time)
+}
+
+fn standing_of(read: Read, schedule: Schedule, lid: Lid) -> Standing {
+  cat = read.cat else return :not_due
+  if schedule.is_due(cat) { return :due }
+
+  // A new driver can't know whom an open lid was opened for.
+  if not lid.has_been_shut and schedule.has_meals(cat) { :may_be_eating } else { :not_due }
 }
 
 // Sets the time of day that it will be at the next step, as the time since midnight, which has to
@@ -286,4 +297,12 @@ spec fn Feeder.has_read_due_cat(self) -> Bool {
 // And one from the last three seconds found her too, whether or not she was due then.
 spec fn Feeder.has_two_due_reads(self, now: Duration) -> Bool {
   @has_read_due_cat() and @presence.has_two_reads(now)
+}
+
+spec fn Feeder.has_read_cat_with_meals(self) -> Bool {
+  @presence.recent[0] is some(read)
+    and read.cat is some(cat)
+    and @schedule.diets.get(cat) is some(diet)
+    and diet.plan is :meals(meals)
+    and meals.size > 0
 }

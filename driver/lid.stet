@@ -29,6 +29,9 @@ pub type Lid {
   // Until the first step, the motor may still be doing what an earlier driver told it to.
   pub readonly is_first_step: Bool = true,
 
+  // Until it's sensed shut, a cat that an earlier driver let in may still be eating.
+  pub readonly has_been_shut: Bool = false,
+
   // The last step left the lid shut and at rest, with no hold, so only force can have moved it.
   pub readonly was_left_shut: Bool = false,
 
@@ -50,6 +53,7 @@ pub type Lid {
 
 pub fn Lid.new() -> Lid {
   claim result.motion == :stopped and result.last_blocked is none and result.is_first_step
+  claim not result.has_been_shut
 
   Lid {}
 }
@@ -82,6 +86,7 @@ pub fn Lid.step(edit self, now: Duration, demand: Demand, is_held: Bool) {
   // What it remembers is what it sensed.
   claim Motor.sense.calls.size == 1
   claim last Motor.sense returned sensed and @position == sensed.position
+  claim @has_been_shut == (old @has_been_shut or @position == :shut)
   claim if (old self).is_closing_on_something(now) or (old self).is_opening_on_something(now) {
     @last_blocked == now
   } else {
@@ -136,6 +141,7 @@ pub fn Lid.step(edit self, now: Duration, demand: Demand, is_held: Bool) {
 
   feedback = Motor.sense()
   @position = feedback.position
+  if @position == :shut { @has_been_shut = true }
   is_blocked = @meets_resistance(feedback, now)
   if is_blocked { @last_blocked = now }
   @is_forced = (@is_forced or @was_left_shut) and @position == :ajar and demand != :open

@@ -15,6 +15,9 @@ const read_lifetime = 3s
 // What the reads ask of the lid.
 pub type Demand = open | close | stay
 
+// How the cat in a read stands. One who `may_be_eating` is served, but can't open the lid.
+pub type Standing = due | may_be_eating | not_due
+
 // A read, and whether it found a cat who was served. Nothing that happens later changes that.
 pub data RecentRead { at: Duration, cat: Identity?, is_served: Bool }
 
@@ -27,18 +30,18 @@ pub fn Presence.new() -> Presence {
   Presence { recent: [none; reads_kept] }
 }
 
-// Adds a read that has just finished. `is_due` is about the cat that it found, if any.
-pub fn Presence.record(edit self, read: Read, now: Duration, is_due: Bool) -> Demand {
-  claim @follows(old self, read, is_due)
-  claim (result == :open) == (is_due and @has_two_reads(now))
+// Adds a read that has just finished. A read of nobody is `not_due`.
+pub fn Presence.record(edit self, read: Read, now: Duration, standing: Standing) -> Demand {
+  claim @follows(old self, read, standing != :not_due)
+  claim (result == :open) == (standing == :due and @has_two_reads(now))
   claim (result == :close) == @has_lost_every_served_cat(now)
 
   is_confirmed = @confirmed_cat(read, now) is not none
-  is_served = read.cat is some(cat) and (is_due or @is_serving(cat))
+  is_served = read.cat is some(cat) and (standing != :not_due or @is_serving(cat))
   for at in reverse 1..reads_kept { @recent[at] = @recent[at - 1] }
   @recent[0] = RecentRead { at: read.at, cat: read.cat, is_served }
 
-  if is_confirmed and is_due { return :open }
+  if is_confirmed and standing == :due { return :open }
   has_enough_reads = @recent.all(slot => slot is not none)
   if has_enough_reads and is_fresh(read.at, now) and not @hears_served_cat() {
     :close

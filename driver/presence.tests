@@ -5,19 +5,25 @@ const tofu = Identity { number: 0x70f0_0001 }
 const bandit = Identity { number: 0x0ca7_f00c }
 
 // Each letter is a read: a cat's initial, or a dot for nobody. Miso and Tofu are due, except that M
-// is Miso when she isn't. Each letter of the result is what that read asked for: o to open, c to
-// close, or a dot to stay.
+// is Miso when she isn't, and E is Miso when she may be eating. Each letter of the result is what
+// that read asked for: o to open, c to close, or a dot to stay.
 fn demands(reads: Str, gap: Duration = 250ms) -> Text {
   var presence = Presence.new(), letters = ""
   for index, letter in reads.bytes {
     cat: Identity? = match letter {
-      'm' | 'M' => miso
+      'm' | 'M' | 'E' => miso
       't' => tofu
       'b' => bandit
       else => none
     }
 
-    demand = presence.record(Read { at: gap * index, cat }, gap * index, letter is 'm' | 't')
+    standing: Standing = match letter {
+      'm' | 't' => :due
+      'E' => :may_be_eating
+      else => :not_due
+    }
+
+    demand = presence.record(Read { at: gap * index, cat }, gap * index, standing)
     letters.add(match demand {
       :open => "o"
       :close => "c"
@@ -59,8 +65,9 @@ test "a single read of an allowed cat starts that count again" {
 test "a read that was collected long after it ran moves nothing" {
   var presence = Presence.new()
   cat: Identity? = each(some(miso), none)
-  for _ in 0..reads_kept { _ = presence.record(Read { at: 0s, cat }, 0s, cat == miso) }
-  expect presence.record(Read { at: 1s, cat }, 1h, cat == miso) == :stay
+  standing: Standing = if cat is none { :not_due } else { :due }
+  for _ in 0..reads_kept { _ = presence.record(Read { at: 0s, cat }, 0s, standing) }
+  expect presence.record(Read { at: 1s, cat }, 1h, standing) == :stay
 }
 
 test "a cat only has to be due at the second read, and being served doesn't open the lid" {
@@ -76,4 +83,8 @@ test "a cat who's no longer due is served until twelve reads in a row have misse
 
 test "she isn't served because another cat is" {
   expect demands("ttMMMMMMMMMMMMM") == ".o...........cc"
+}
+
+test "a cat who may be in the middle of a meal is served, but doesn't open the lid" {
+  expect demands("EEMMMMMMMMMMMMM............") == "..........................c"
 }

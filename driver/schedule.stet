@@ -59,3 +59,7 @@ pub fn Schedule.time_left(self, cat: Identity) -> TimeLeft {
 }
 
 pub fn Schedule.is_due(self, cat: Identity) -> Bool { @time_left(cat) != :nothing }
+
+pub fn Schedule.has_meals(self, cat: Identity) -> Bool {
+  @diets.get(cat) is some(diet) and not diet.plan.daily_meals().is_empty()
+}

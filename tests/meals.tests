@@ -45,6 +45,12 @@ fn Kitchen.set_clock(edit self, clock: Str) {
   @driver.set_clock(@clock)
 }
 
+fn Kitchen.restart(edit self, take plan: Plan = breakfasts()) {
+  @driver = Feeder.new([tofu])
+  @driver.set_plan(miso, plan)
+  @driver.set_clock(@clock)
+}
+
 // Runs until a time later today, and returns the least and the most that the lid was open
 // meanwhile.
 fn Kitchen.watch(edit self, end: Str, cat: Identity? = none) -> (Int, Int) {
@@ -204,4 +210,55 @@ test "setting the clock only renews her allowance if it goes forward over the st
   kitchen.until("23:59")
   kitchen.set_clock("00:01")
   expect kitchen.lets_in(miso, "00:02", "00:02:10") == is_renewed
+}
+
+test "a new driver lets her finish a meal that has ended, and keeps her out afterward" {
+  var kitchen = Kitchen.new()
+  expect kitchen.lets_in(miso, "07:09:50", "07:11")
+  kitchen.restart()
+  kitchen.expect_open_until("07:12", miso)
+  kitchen.expect_shut_by("07:12:05")
+  expect not kitchen.lets_in(miso, "07:13", "07:13:10")
+}
+
+test "it doesn't keep the lid open for a cat with no meals" {
+  var kitchen = Kitchen.new()
+  expect kitchen.lets_in(miso, "07:09:50", "07:11")
+  kitchen.restart(:meals([]))
+  kitchen.expect_shut_by("07:11:05", each(miso, bandit))
+}
+
+test "nor for one with meals, once it has sensed the lid shut" {
+  var kitchen = Kitchen.new()
+  kitchen.until("06:59:10", miso)
+  kitchen.restart()
+  kitchen.expect_shut_until("06:59:11", miso)
+  kitchen.board.lid.force_to(100)
+  kitchen.expect_shut_by("06:59:16", miso)
+}
+
+test "a restart renews her allowance, and forgets the clock and the plans" {
+  var kitchen = Kitchen.new()
+  expect kitchen.lets_in(miso, "07:01", "07:02:10")
+  expect not kitchen.lets_in(miso, "07:03", "07:03:10")
+  kitchen.restart()
+  expect kitchen.lets_in(miso, "07:04", "07:04:10")
+
+  kitchen.driver = Feeder.new([])
+  kitchen.driver.set_plan(tofu, :meals([meal("00:05", "00:06")]))
+  expect not kitchen.lets_in(miso, "07:04:20", "07:04:30")
+
+  // The board started at 06:59, so its five minutes and a half are what this driver goes by.
+  expect kitchen.driver.time_left(tofu) == :time(60s)
+}
+
+test "a visit that's dropped while she eats doesn't win her more time" {
+  var kitchen = Kitchen { driver: Feeder.new([], max_visits: 1) }
+  kitchen.set_clock("07:00")
+  kitchen.driver.set_plan(miso, breakfasts())
+  kitchen.until("07:00:10", miso)
+  kitchen.expect_open_until("07:00:12", bandit)
+  kitchen.expect_open_until("07:00:20", miso)
+  expect kitchen.driver.dropped_visits() == 2 and 7s <= kitchen.visit(0).eating_time <= 8s
+  expect kitchen.driver.time_left(miso) is :time(left) and 40s <= left <= 42s
 }
