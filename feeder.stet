@@ -7,6 +7,7 @@ pub module
 // The driver has no panics of its own, but a board may, as the simulator does.
 must only panic explicitly
 
+import ./driver/clock { is_in_day }
 import ./driver/decoder
 import ./driver/diet
 import ./driver/eating { EatingTimer }
@@ -44,6 +45,8 @@ pub type Feeder {
     if slot is some(read) { read.at <= @reader.last_read }
   }
 
+  claim every _, seen in @timer.seen_eating { seen <= @reader.last_read }
+
   // No step leaves the motor opening a forced lid once 200 ms have passed since it reversed.
   claim if @lid.is_forced and @lid.motion == :opening { @last_step - @lid.since < 200ms }
 
@@ -72,6 +75,17 @@ pub type Feeder {
         and @presence.recent == old @presence.recent)
   }
 
+  // Only a step can change a visit, a count, the plans in force or the time of day.
+  claim every pub method except [step] {
+    identical(@log, old @log)
+      and identical(@timer, old @timer)
+      and @schedule.time == old @schedule.time
+      and every cat: Identity {
+        (now, before) = (@schedule.diet_of(cat), (old @schedule).diet_of(cat))
+        now.plan == before.plan and now.eaten == before.eaten
+      }
+  }
+
   // Only the owner's request can start a hold, or make one last longer.
   claim every pub method except [start_hold] {
     @hold == :off or @hold == old @hold or (old @hold == :asked and @hold == :since(@last_step))
@@ -85,10 +99,7 @@ claim never uses Motor except [Feeder.step]
 // Only the latest `max_visits` visits are kept. The new driver may take over a board from another
 // at any time.
 pub fn Feeder.new(take allowed: List<Identity>, max_visits: Capacity = 256) -> Feeder {
-  claim every cat: Identity {
-    result.time_left(cat) == if (old allowed).has(cat) { :no_limit } else { :nothing }
-  }
-
+  claim result.schedule.is_new(old allowed) and result.last_step == 0s
   claim every slot in result.presence.recent { slot is none }
   claim identical(result.reader, Reader.new()) and identical(result.lid, Lid.new())
   claim identical(result.log, VisitLog.new(max_visits))
@@ -135,6 +146,13 @@ pub fn Feeder.step(edit self, now: Duration) -> Duration uses hardware.Antenna, 
   // It never starts closing while a served cat is still detected.
   claim Motor.drive(:closing) never called
     or (Antenna.finish_read called and @presence.has_lost_every_served_cat(now))
+
+  // Whatever has become of her plan or the clock, a cat who was being served isn't shut out.
+  claim every cat: Identity {
+    if (old @presence).serves(cat) and @presence.detects(cat) {
+      @presence.serves(cat) and Motor.drive(:closing) never called
+    }
+  }
 
   // It reverses on resistance, which is looked for at every step, and every 10 ms as it moves.
   claim Motor.sense.calls.size == 1
@@ -185,16 +203,32 @@ pub fn Feeder.step(edit self, now: Duration) -> Duration uses hardware.Antenna, 
   // changes.
   claim if Antenna.finish_read called and @presence.identified_cat() is some(cat) {
     (at, is_lid_open) = (old @reader.last_read, old @lid.position != :shut)
-    @timer.follows(old @timer, cat, at, is_lid_open) and @log.follows(old @log, Visit {
+    @log.follows(old @log, Visit {
       cat,
-      is_allowed: @time_left(cat) != :nothing,
+      is_allowed: @schedule.may_feed(cat),
       arrived: at,
       last_seen: at,
       found_lid_open: is_lid_open,
       eating_time: (old @timer).time_eaten(cat, at, is_lid_open),
     })
   } else {
-    identical(@log, old @log) and identical(@timer, old @timer)
+    identical(@log, old @log)
+  }
+
+  // Eating time is measured between just those sightings.
+  claim if Antenna.finish_read called and @presence.identified_cat() is some(cat) {
+    @timer.follows(old @timer, cat, old @reader.last_read, old @lid.position != :shut)
+  } else {
+    identical(@timer, old @timer)
+  }
+
+  // The clock runs, the owner's changes take effect, and then a sighting's eating time is counted.
+  // Wherever these claims ask who is due, it's after all that.
+  claim if Antenna.finish_read called and @presence.identified_cat() is some(cat) {
+    eating_time = (old @timer).time_eaten(cat, old @reader.last_read, old @lid.position != :shut)
+    @schedule.follows(old @schedule, now - old @last_step, cat, eating_time)
+  } else {
+    @schedule.follows(old @schedule, now - old @last_step, none, 0s)
   }
 
   // The owner can see each cat that the lid was asked to open for, and when it last met resistance.
@@ -253,16 +287,35 @@ fn standing_of(read: Read, schedule: Schedule, lid: Lid) -> Standing {
 
 // Sets the time of day that it will be at the next step, as the time since midnight, which has to
 // be under 24 hours. Until it's set, start-up counts as midnight.
-pub fn Feeder.set_clock(edit self, time: Duration) fails Refusal { @schedule.set_clock(time) }
+pub fn Feeder.set_clock(edit self, time: Duration) fails Refusal {
+  claim succeeds == is_in_day(time)
+  claim identical(self, Feeder { ..old self, schedule: @schedule })
+  claim identical(@schedule.diets, old @schedule.diets)
+  claim @schedule.next_time == if succeeds { some(time) } else { old @schedule.next_time }
+
+  @schedule.set_clock(time)
+}
 
 // Replaces a cat's plan from the next step. What she has eaten still counts, so long as one of her
 // meals is on. A plan that's refused changes nothing.
 pub fn Feeder.set_plan(edit self, cat: Identity, take plan: Plan) fails Refusal {
+  claim succeeds == (old plan).is_valid()
+  claim identical(self, Feeder { ..old self, schedule: @schedule })
+  claim if succeeds {
+    @schedule.has_been_given(old @schedule, cat, old plan)
+  } else {
+    identical(self, old self)
+  }
+
   @schedule.set_plan(cat, plan)
 }
 
 // How much eating time a cat had left at the last step.
-pub fn Feeder.time_left(self, cat: Identity) -> TimeLeft { @schedule.time_left(cat) }
+pub fn Feeder.time_left(self, cat: Identity) -> TimeLeft {
+  claim @schedule.diet_of(cat).has_left(@schedule.time, result)
+
+  @schedule.time_left(cat)
+}
 
 // Keeps the lid from starting to close for two minutes from the next step, so that the bowl can be
 // filled. It doesn't open the lid, which is lifted by hand. Asking again starts the time again.
@@ -291,7 +344,7 @@ pub fn Feeder.last_blocked(self) -> Duration? { @lid.last_blocked }
 
 // The newest read found a cat who's due.
 spec fn Feeder.has_read_due_cat(self) -> Bool {
-  @presence.recent[0] is some(read) and read.cat is some(cat) and @time_left(cat) != :nothing
+  @presence.recent[0] is some(read) and read.cat is some(cat) and @schedule.may_feed(cat)
 }
 
 // And one from the last three seconds found her too, whether or not she was due then.

@@ -6,6 +6,9 @@ pub const day = 24h
 
 pub type TimeOfDay = Duration where 0s <= it < day
 
+// The clock has gone from `from` to `to`, and has reached each time in the `span` after `from`.
+pub data Sweep { from: TimeOfDay, span: Duration, to: TimeOfDay }
+
 // What a clock that shows `time` will show once `span` has passed.
 pub fn later(time: TimeOfDay, span: Duration) -> TimeOfDay {
   proved require span >= 0s
@@ -24,7 +27,7 @@ pub fn time_until(from: Duration, to: Duration) -> Duration {
 
 pub spec fn is_in_day(time: Duration) -> Bool { 0s <= time < 24h }
 
-// Whether a clock that runs on from `from` for `span` gets to `time`, today or tomorrow.
-pub spec fn reaches(from: Duration, span: Duration, time: Duration) -> Bool {
-  0s < time - from <= span or time + 24h - from <= span
+// Whether the sweep gets to `time`, today or tomorrow.
+pub spec fn Sweep.reaches(self, time: Duration) -> Bool {
+  0s < time - @from <= @span or time + 24h - @from <= @span
 }

@@ -2,7 +2,7 @@
 
 must only panic explicitly
 
-import ./clock { TimeOfDay, is_in_day }
+import ./clock { Sweep, TimeOfDay, is_in_day }
 
 // `start` and `end` are times since midnight, and are under 24 hours. The meal is on from its start
 // until just before its end, which may be on the next day. If the two are equal, it lasts all day.
@@ -30,21 +30,21 @@ fn Meal.start_text(self) -> Text {
   "{(@start / 1h).zero_pad(2)}:{(@start / 1m % 60).zero_pad(2)}"
 }
 
-pub fn Meal.is_on(self, time: Duration) -> Bool {
+internal fn Meal.is_on(self, time: Duration) -> Bool {
   if @start < @end { @start <= time < @end } else { time >= @start or time < @end }
 }
 
 // Two meals that share any time both cover the start of one of them.
 fn Meal.overlaps(self, other: Meal) -> Bool { @is_on(other.start) or other.is_on(@start) }
 
-pub fn Plan.daily_meals(self) -> [Meal] {
+internal fn Plan.daily_meals(self) -> [Meal] {
   match self {
     :any_time => []
     :meals(meals) => meals
   }
 }
 
-pub fn Plan.meal_at(self, time: Duration) -> Meal? {
+internal fn Plan.meal_at(self, time: Duration) -> Meal? {
   @daily_meals().first_where(meal => meal.is_on(time))
 }
 
@@ -55,7 +55,7 @@ pub fn checked_time(time: Duration) -> TimeOfDay fails Refusal {
   TimeOfDay.of(time) else fail :outside_day(time)
 }
 
-pub fn Plan.check(self) fails Refusal {
+internal fn Plan.check(self) fails Refusal {
   claim succeeds == @is_valid()
 
   meals = @daily_meals()
@@ -72,7 +72,7 @@ pub fn Plan.check(self) fails Refusal {
 // The claims are written in these terms, which share no code or constants with the above.
 
 // Whether `time` is less far past the meal's start than its end is, going round the clock.
-pub spec fn Meal.covers(self, time: Duration) -> Bool {
+internal spec fn Meal.covers(self, time: Duration) -> Bool {
   end = if @end > @start { @end } else { @end + 24h }
   @start <= time < end or time + 24h < end
 }
@@ -83,6 +83,27 @@ pub spec fn Plan.is_valid(self) -> Bool {
   every at, meal in meals {
     is_in_day(meal.start) and is_in_day(meal.end) and meal.allowance > 0s and every other in 0..at {
       not meals[other].covers(meal.start) and not meal.covers(meals[other].start)
+    }
+  }
+}
+
+internal spec fn Plan.has_meal_on(self, time: Duration) -> Bool {
+  self is :meals(meals) and any meal in meals { meal.covers(time) }
+}
+
+// Whether the clock has reached the start of one of the meals, or has ended up where none is on.
+internal spec fn Plan.is_reset_by(self, sweep: Sweep) -> Bool {
+  not @has_meal_on(sweep.to)
+    or (self is :meals(meals) and any meal in meals { sweep.reaches(meal.start) })
+}
+
+// No moment of the day is in two meals, so there's never a doubt about which allowance applies.
+pub proof fn one_meal_at_a_time(plan: Plan, time: Duration) {
+  require plan.is_valid(), is_in_day(time)
+
+  claim if plan is :meals(meals) {
+    every at in 0..meals.size {
+      every other in 0..at { not (meals[at].covers(time) and meals[other].covers(time)) }
     }
   }
 }

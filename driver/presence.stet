@@ -23,6 +23,18 @@ pub data RecentRead { at: Duration, cat: Identity?, is_served: Bool }
 
 // `recent` has the newest read first. It only holds none until enough reads have been made.
 pub type Presence { pub readonly recent: [RecentRead?; reads_kept] }
+  claim every at in 0..12 {
+    if @recent[at] is some(read) and read.is_served { read.cat is not none }
+  }
+
+  // Once a cat is served, she stays so for as long as the reads keep finding her.
+  claim every older in 1..12 {
+    every newer in 0..older {
+      if @recent[older] is some(first) and @recent[newer] is some(second) {
+        second.is_served or not first.is_served or second.cat != first.cat
+      }
+    }
+  }
 
 pub fn Presence.new() -> Presence {
   claim every slot in result.recent { slot is none }
@@ -33,6 +45,7 @@ pub fn Presence.new() -> Presence {
 // Adds a read that has just finished. A read of nobody is `not_due`.
 pub fn Presence.record(edit self, read: Read, now: Duration, standing: Standing) -> Demand {
   claim @follows(old self, read, standing != :not_due)
+  claim @identified_cat() == (old self).confirmed_cat(read, read.at)
   claim (result == :open) == (standing == :due and @has_two_reads(now))
   claim (result == :close) == @has_lost_every_served_cat(now)
 
@@ -90,6 +103,11 @@ pub spec fn Presence.serves(self, cat: Identity) -> Bool {
   any at in 0..12 {
     @recent[at] is some(read) and read.cat == cat and read.is_served
   }
+}
+
+// One of the last twelve reads found this cat, served or not.
+pub spec fn Presence.detects(self, cat: Identity) -> Bool {
+  any at in 0..12 { @recent[at] is some(read) and read.cat == cat }
 }
 
 // One of the last twelve reads found a served cat.
