@@ -1,12 +1,18 @@
 // A day in a kitchen. Miso is on a special diet, and Bandit would like some of it.
 
-import feeder { Feeder, Identity, Visit }
+import feeder { Feeder, Identity, Meal, Visit }
 import ../simulator { Board, Cat, Obstacle, steel_bowl }
 
 const miso = Identity { number: 0x0ca7_f00d }
 const bandit = Identity { number: 0x0ca7_f00c }
 
-type Kitchen { board: Board = Board.new(), driver: Feeder = Feeder.new([miso]) }
+const meals: List<Meal> = [
+  Meal { start: 7h, end: 8h, allowance: 3m },
+  Meal { start: 12h, end: 13h, allowance: 5m },
+  Meal { start: 18h, end: 19h, allowance: 10m },
+]
+
+type Kitchen { board: Board = Board.new(), driver: Feeder = Feeder.new([]) }
 
 fn Kitchen.wait_until(edit self, time: Duration) { @board.run(edit @driver, time - @board.now) }
 
@@ -24,10 +30,17 @@ fn Kitchen.visit(edit self, tag: Identity, stay: Duration, distance_mm: Size = 6
 
 fn live_a_day() -> Kitchen {
   var kitchen = Kitchen {}
+
+  // The board starts at midnight, so there's no need to set the clock.
+  kitchen.driver.set_plan(miso, :meals(meals))
   kitchen.wait_until(6h + 40m)
   kitchen.visit(bandit, 45s)
-  kitchen.wait_until(7h)
-  kitchen.visit(miso, 4m)
+
+  // Miso is early for breakfast. She stays past her allowance, so she gets no second helping.
+  kitchen.wait_until(6h + 58m)
+  kitchen.visit(miso, 6m)
+  kitchen.wait_until(7h + 30m)
+  kitchen.visit(miso, 1m)
 
   // The owner swaps the plastic bowl for a steel one, and Bandit has a nap beside it.
   kitchen.wait_until(12h)
@@ -37,7 +50,11 @@ fn live_a_day() -> Kitchen {
   kitchen.wait_until(14h)
   kitchen.visit(bandit, 90m, distance_mm: 120)
 
-  // After supper, he gets his head under the lid before it can close.
+  // Miso didn't use up her lunch, but that's over.
+  kitchen.wait_until(16h)
+  kitchen.visit(miso, 2m)
+
+  // After supper, Bandit gets his head under the lid before it can close.
   kitchen.wait_until(18h + 15m)
   kitchen.visit(miso, 5m)
   kitchen.board.lid.under = Obstacle { percent_open: 45 }
@@ -53,10 +70,11 @@ fn time_of_day(time: Duration) -> Text {
 
 fn describe(visit: Visit) -> Text {
   name = if visit.cat == miso { "Miso  " } else { "Bandit" }
+  eaten = "{visit.eating_time.seconds()} s"
   outcome = match (visit.is_allowed, visit.found_lid_open) {
-    (true, true) => "fed"
+    (true, true) => "fed for {eaten}"
     (true, false) => "allowed, but the lid didn't open"
-    (false, true) => "found the lid open"
+    (false, true) => "found the lid open for {eaten}"
     (false, false) => "kept out"
   }
 
