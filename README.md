@@ -1,82 +1,109 @@
 # feeder
-A driver for a cat feeder that opens for the right cat. It probes for an approaching animal, retunes its antenna around metal bowls, decodes a weak tag from edge timings, works the lid, and keeps a list of visits. It comes with a simulated feeder to run on.
+A driver for a cat feeder that opens for the right cat, at her meal times. It probes for an approaching animal, retunes its antenna around metal bowls, decodes a weak tag from edge timings, works the lid, and keeps a list of visits. It comes with a simulated feeder to run on.
 
 ## Using it
 Add the package to a program with `stet add DIR home/feeder`, where DIR is this folder.
 
 ```stet
-import home/feeder { Feeder, Identity }
+import home/feeder { Feeder, Identity, Meal }
 import home/feeder/simulator { Board, Cat, steel_bowl }
 
 fn main() {
   miso = Identity { number: 0x0ca7_f00d }
-  var driver = Feeder.new([miso]), board = Board.new()
+  var driver = Feeder.new([]), board = Board.new()
+  driver.set_clock(7h + 15m)
+  driver.set_plan(miso, :meals([Meal { start: 7h, end: 8h, allowance: 3m }]))
+
   board.bowl = steel_bowl
   board.cats = [Cat { tag: miso }]
   board.run(edit driver, 5s)
 
   Console.print("The lid is {board.lid.position()}.")
-  for visit in driver.visits() { Console.print("{visit.cat} came at {visit.arrived}.") }
+  for visit in driver.visits() { Console.print("{visit.cat} ate for {visit.eating_time}.") }
 }
 ```
 
-For a board of your own, provide the `Antenna` and `Motor` ports in hardware.stet. Then call `step` with the time since start-up, sleep until the time that it returns, and repeat, as `Board.run` does. The lid is only watched during a step, so a real board needs a watchdog that stops the motor if the program dies. To change the allowed cats, make a new `Feeder`, which can take over the board at any time. It starts with no visits, and no hold.
+For a board of your own, provide the `Antenna` and `Motor` ports in hardware.stet. Then call `step` with the time since start-up, sleep until the time that it returns, and repeat, as `Board.run` does. The lid is only watched during a step, so a real board needs a watchdog that stops the motor if the program dies. A new `Feeder` can take over the board at any time. It starts with no visits and no hold, and knows nothing of earlier plans, counts or clock settings.
 
 | Call | What it does |
 |-|-|
-| `Feeder.new(allowed, max_visits = 256)` | Makes a driver that opens for the allowed identities. |
+| `Feeder.new(allowed, max_visits = 256)` | Makes a driver in which the allowed identities may eat at any time, and all others have no meals. |
 | `step(now)` | Does what's due, and returns when to call it again. It panics if `now` goes backward. |
+| `set_clock(time)` | Sets the time of day from the next step, as the time since midnight. Until then, start-up counts as midnight. |
+| `set_plan(cat, plan)` | Replaces a cat's plan from the next step, with `:any_time` or `:meals([…])`. |
+| `time_left(cat)` | Says how much eating time she had left at the last step: `:no_limit`, `:time(left)` or `:nothing`. |
 | `start_hold()` | Keeps the lid from starting to close for two minutes from the next step, so that you can lift it by hand and fill the bowl. Asking again starts the two minutes again. |
 | `end_hold()` | Ends the hold early, if there is one. |
-| `visits()` | Lists each cat that was read twice within three seconds, allowed or not: when she came, when she was last seen, and whether the lid was open. |
+| `visits()` | Lists each cat that was read twice within three seconds, allowed or not: when she came and was last seen (since start-up, and not by the clock), whether she was due, whether the lid was open, and her eating time. |
 | `dropped_visits()` | Counts the oldest visits, which were dropped to stay within `max_visits`. |
 | `last_blocked()` | Says when the lid last met resistance. |
 
-`stet run demo/main.stet` runs a day in a kitchen with two cats:
+A `Meal` comes every day. It's on from its `start` until just before its `end`, may cross midnight, and lasts all day if the two are equal. `set_plan` and `set_clock` fail with a `Refusal`, and change nothing, if meals overlap (`:overlap`), an allowance is zero or less (`:no_allowance`), or a time is outside the day (`:outside_day`). Midnight is `0s`, and never `24h`.
+
+- *Eating time* is the time between two successive sightings of a cat, if they're at most ten seconds apart and both found the lid open. Her count of it goes back to zero when one of her meals starts, and is zero while none is on.
+- A cat is *due* if she has any time, or if one of her meals is on and her count is under its allowance. The lid opens for a cat who's due.
+- A cat who's read while she's due is *served* until twelve reads in a row have missed her. The lid stays open for a cat who's served. Any other cat is treated like a thief.
+
+`stet run demo/main.stet` runs a day in a kitchen with two cats. Miso has an hour for each meal, from 07:00, 12:00 and 18:00, and three minutes of eating at breakfast:
 
     06:40:01 to 06:40:44  Bandit  0ca7f00c  kept out
-    07:00:01 to 07:04:00  Miso    0ca7f00d  fed
-    12:30:01 to 12:33:00  Miso    0ca7f00d  fed
+    06:58:01 to 07:04:00  Miso    0ca7f00d  fed for 239 s
+    07:30:01 to 07:31:00  Miso    0ca7f00d  kept out
+    12:30:01 to 12:33:00  Miso    0ca7f00d  fed for 179 s
     14:00:01 to 15:30:00  Bandit  0ca7f00c  kept out
-    18:15:01 to 18:20:00  Miso    0ca7f00d  fed
-    18:20:02 to 18:20:07  Bandit  0ca7f00c  found the lid open
+    16:00:01 to 16:02:00  Miso    0ca7f00d  kept out
+    18:15:01 to 18:20:00  Miso    0ca7f00d  fed for 299 s
+    18:20:02 to 18:20:07  Bandit  0ca7f00c  found the lid open for 5 s
     The lid last met resistance at 18:20:04.
-    The antenna was on for 0.44% of the day.
+    The antenna was on for 0.45% of the day.
 
 ## What an owner should know
+- **A cat who never steps away can eat past her allowance,** and past the end of her meal, for as long as she likes. The lid never starts closing on a cat who's served, so the allowance only keeps her from coming back. Her visit shows how long she ate.
+- **A restart renews her allowance,** since the counts are only in memory. Give a new driver the plans and the time before its first step. If it finds the lid open, any cat with meals can keep it so until she leaves, even outside her meals.
+- **So can the clock, or a plan with no meal on.** If you set the clock back to before a meal's start, the meal starts again when the clock gets there. Setting it forward by under twelve hours starts any meal that it passes, and any other setting counts as backward. A new plan keeps her count only if one of its meals is on, which isn't so of any time.
+- **Eating time is time at an open lid.** The feeder can't tell whether she's eating, so it counts even if the lid is only ajar, or was opened for someone else.
 - **A thief can work the lid open.** A lid that's pried from shut is *forced*. If it closes on a claw, it backs away for 200 ms, which is about a fifth of its travel on the simulator, and tries again after a pause. A thief who follows the lid up gains that much at each try, and has it fully open on the fifth, within 15 seconds. Any other lid backs away fully, since a head may be under it. That includes one that was pried fully open, or before a restart.
-- **Two cats that are equally near can shut each other out,** even if both are allowed. Their tags drown each other out, and a signal that can't be read doesn't hold the lid open. So it closes, even in the middle of a meal, and stays shut until one of them moves.
+- **Two cats that are equally near can shut each other out,** even if both are due. Their tags drown each other out, and a signal that can't be read doesn't hold the lid open. So it closes, even in the middle of a meal, and stays shut until one of them moves.
 - **A crumb under the lid after a meal is treated like a head.** The lid keeps backing away fully and trying again, which leaves the food uncovered most of the time. To notice it, have your program watch `last_blocked()`, which stays within the last few seconds until the crumb is cleared.
-- **A hold doesn't know whose hand it is.** Once the lid is lifted, or has opened for an allowed cat, it stays open for anyone until the hold is over. A lid that's pried during a hold isn't forced. So call `end_hold()` when you're done. A lid that's already closing when you ask goes on closing.
+- **A hold doesn't know whose hand it is.** Once the lid is lifted, or has opened for a cat, it stays open for anyone until the hold is over. A lid that's pried during a hold isn't forced. So call `end_hold()` when you're done. A lid that's already closing when you ask goes on closing.
 
 ## How it works
-Four times a second, a 200 µs probe measures the antenna's voltage. If that has changed, the driver climbs through the 64 capacitor settings to the new peak, and then reads for 35 ms. A read holds two frames of the tag's signal, which tag.stet describes: a sync mark, a 32-bit identity and a 24-bit CRC. The decoder lays the two frames over each other, so that jitter and false pulses are outvoted, and takes about a microsecond on a desktop processor. Only the list of visits grows on the heap.
+Four times a second, a 200 µs probe measures the antenna's voltage. If that has changed, the driver climbs through the 64 capacitor settings to the new peak, and then reads for 35 ms. A read holds two frames of the tag's signal, which tag.stet describes: a sync mark, a 32-bit identity and a 24-bit CRC. The decoder lays the two frames over each other, so that jitter and false pulses are outvoted, and takes about a microsecond on a desktop processor. The heap only holds the visits, the plans, and the cats that were lately at an open lid. Each step looks through all the meals, which takes about 6 µs for one every minute of the day.
 
 ## What's proved
 These hold whatever the board answers, and however early or late the steps come. They're about the driver's calls to the board, so they stop at the ports in hardware.stet: that the board keeps to its times, and that its sensors tell the truth, is assumed. Times are by the `now` that each step is given, and allow for nothing in a step but its probes, so a step that's held up partway can cut its read short. Of the driver's calls, only `step` can reach the hardware.
 
 **The lid**
-- It starts opening only on a second valid read of the same allowed identity within three seconds, or to back away from something that it was closing on. The two reads are separate captures, each decoded from just the edges that the board gave, and a read is only valid if the bits that the decoder came up with pass the CRC. That those are the bits in the signal is only tested.
-- It starts closing only when the last twelve reads have all found no allowed cat. That doesn't mean that she has gone, since another tag can drown hers out.
-- A closing lid reverses in the same step that senses over 150 g against it short of shut, or finds that it's still not shut after two seconds, or has two reads of an allowed cat. That holds whether it was forced or not.
-- It's forced from when it's sensed ajar, having been sensed shut and left at rest by the step before, with no hold. That lasts until it's sensed at either end, has two reads of an allowed cat, or rests during a hold. If it's forced when it reverses, it stops at the first step that's 200 ms or more later, unless it has stopped already or has had those two reads. No step leaves a forced lid opening for longer.
+- It starts opening only on a second valid read of the same identity within three seconds, for a cat who's due when that's collected, or to back away from something that it was closing on. The two reads are separate captures, each decoded from just the edges that the board gave, and a read is only valid if the bits that the decoder came up with pass the CRC. That those are the bits in the signal is only tested.
+- It starts closing only when the last twelve reads have all found no served cat, whatever has happened to the plans or the clock. That doesn't mean that she has gone, since another tag can drown hers out.
+- A cat is served from a read that's collected while she's due, until twelve reads in a row have missed her. So is a cat with meals who's read before a new driver has sensed the lid shut. No other cat is.
+- A closing lid reverses in the same step that senses over 150 g against it short of shut, or finds that it's still not shut after two seconds, or has two reads of a due cat. That holds whether it was forced or not.
+- It's forced from when it's sensed ajar, having been sensed shut and left at rest by the step before, with no hold. That lasts until it's sensed at either end, has two reads of a due cat, or rests during a hold. If it's forced when it reverses, it stops at the first step that's 200 ms or more later, unless it has stopped already or has had those two reads. No step leaves a forced lid opening for longer.
 - An opening lid stops in the same step that senses over 150 g after its first 100 ms, or finds that it's still not open after two seconds. So no step leaves the motor running one way for over two seconds. `last_blocked()` gives the latest such resistance, in either direction.
 - Otherwise a moving lid goes on until it's sensed at the end, and stops there. While it moves, the driver asks for a step every 10 ms.
 - When the reads call for it, a resting lid does move, unless it's already there, met resistance in the last three seconds, or would be closing during a hold.
 - A hold begins at the step after `start_hold()`, and covers each step that's under two minutes after that one, unless `end_hold()` comes first. Nothing else starts or prolongs one, and a new driver has none. The lid doesn't start closing during a hold, and a hold never opens it.
 - A new driver's first step tells the motor what to do, whatever it was doing before.
 
+**The meals**
+- A plan is accepted just when its times are within the day, its allowances are over zero, and none of its meals starts while another is on. So no two are ever on at once. The clock is accepted just when its time is within the day. A refusal changes nothing. That it gives the right reason is only tested.
+- A new driver starts from midnight, with any time for the allowed cats, no meals for the rest, and no counts. A plan or a time that's accepted takes effect at the next step, and otherwise the plans stay as they are and the clock keeps pace with `now`.
+- At each step, a cat's count goes back to zero if the clock has reached the start of one of her meals, by running or by being set forward by under twelve hours, or if none is on. Then, if one is on, a sighting of her adds its eating time. Nothing else changes a count, and it's never negative.
+- A sighting's eating time is the time since the cat's last one, if that's at most ten seconds and the lid was last sensed to be open at both, and is otherwise zero. Dropping a visit doesn't affect it.
+- `time_left` gives no limit for any time, and otherwise what the count leaves of the allowance of the meal that's on, or nothing.
+
 **The antenna**
 - No tuning or probing runs between the start of a read and its finish. A read starts on the setting that tuning has just found, and isn't finished before it has had its time.
 - The antenna is used in rounds that start at least 250 ms apart, with at most 14 probes and one read in each. With the times in hardware.stet, that's at most 38 ms a round, or 15.2%.
 - A new driver leaves the antenna alone in its first round, so a read that an earlier one started has time to end.
 - `step` asks to be called when the next round or the end of a read is due, and then does that work.
-- Any later round reads if the lid was last sensed not to be shut, if an allowed cat is in the last twelve reads, or if the last read was 30 seconds ago (2 seconds, if a tag was heard in the last 10). It also reads if its probe is more than 5 away from the level that tuning last found, and so do the next seven rounds, and eight at start-up. No other round reads.
+- Any later round reads if the lid was last sensed not to be shut, if a served cat is in the last twelve reads, or if the last read was 30 seconds ago (2 seconds, if a tag was heard in the last 10). It also reads if its probe is more than 5 away from the level that tuning last found, and so do the next seven rounds, and eight at start-up. No other round reads.
 - If the level rises at every setting up to one peak and falls at every setting after it, and the probes have no noise, tuning ends exactly on that peak. A curve with a flat stretch isn't covered.
 
 **The visits**
 - A valid read is a sighting if one of the eleven reads before it found the same cat, at most three seconds earlier. Each sighting extends her latest visit, if she was seen in the last ten seconds, and otherwise starts one. Nothing else adds to the list.
-- The visits are in order of arrival. Each says whether its cat is allowed, and whether the lid was last sensed to be open, even partly, at any of its sightings.
+- The visits are in order of arrival. Each says whether its cat was due at any of its sightings, and whether the lid was last sensed to be open, even partly, at any of them. It adds up the eating time of each sighting after its first.
+- Only a step changes the list, so giving a plan or setting the clock never loses or alters a visit.
 - A visit only leaves the list when it's the oldest and a new one needs its room, and then `dropped_visits()` counts it.
 
 **The rest**
@@ -90,8 +117,9 @@ These hold whatever the board answers, and however early or late the steps come.
 - That the decoder recovers the bits that a tag sent, from clean, jittered, weak, colliding and shortened signals, the layout of a frame, and that a read is long enough for two frames.
 - That it takes six wrong bits to turn one identity into another. The test tries every change of up to five bits to one identity, and the proof about the CRC carries that to the rest.
 - That the probes notice an animal, and that tuning copes with noise, the flat tails of a real resonance and a steel bowl.
-- That all this adds up: an allowed cat is fed, the lid shuts after her, and the visits say who really came. Generated households check that against where the cats and the lid really are, with two allowed cats, a thief, obstacles, prying, holds, a slipping clutch and restarts.
+- That all this adds up: an allowed cat is fed, the lid shuts after her, and the visits say who really came. Generated households check that against where the cats and the lid really are, with two allowed cats, a thief, obstacles, prying, holds, a slipping clutch and restarts. Those cats may eat at any time.
+- That the rules on meals add up over many steps. Generated nights, with new plans, clock settings, stalls and restarts, check the lid, the visits and the time left against a plain model. They have one cat at a time, and no obstacles or holds.
 - How far 200 ms takes the lid, and so how much a thief gains at each try.
-- That noise isn't taken for movement, so that an idle antenna is on for about 0.2% of the time.
+- That noise isn't taken for movement, so that an idle antenna is on for about 0.2% of the time, and for under 3% while a cat waits for her meal.
 
 All of this ran on the simulator, and none on real hardware.
