@@ -60,7 +60,7 @@ A `Meal` comes every day. It's on from its `start` until just before its `end`, 
 ## What an owner should know
 - **A cat who never steps away can eat past her allowance,** and past the end of her meal, for as long as she likes. The lid never starts closing on a cat who's served, so the allowance only keeps her from coming back. Her visit shows how long she ate.
 - **A restart renews her allowance,** since the counts are only in memory. Give a new driver the plans and the time before its first step. If it finds the lid open, any cat with meals can keep it so until she leaves, even outside her meals.
-- **So can the clock, or a plan with no meal on.** If you set the clock back to before a meal's start, the meal starts again when the clock gets there. Setting it forward by under twelve hours starts any meal that it passes, and any other setting counts as backward. A new plan keeps her count only if one of its meals is on, which isn't so of any time.
+- **So can the clock, or a plan with no meal on.** If you set the clock back to before a meal's start, the meal starts again when the clock gets there. Setting it forward by under twelve hours starts any meal that it passes, and any other setting counts as backward. A new plan only keeps her count if one of its meals is on, so a spell of `:any_time` clears it.
 - **Eating time is time at an open lid.** The feeder can't tell whether she's eating, so it counts even if the lid is only ajar, or was opened for someone else.
 - **A thief can work the lid open.** A lid that's pried from shut is *forced*. If it closes on a claw, it backs away for 200 ms, which is about a fifth of its travel on the simulator, and tries again after a pause. A thief who follows the lid up gains that much at each try, and has it fully open on the fifth, within 15 seconds. Any other lid backs away fully, since a head may be under it. That includes one that was pried fully open, or before a restart.
 - **Two cats that are equally near can shut each other out,** even if both are due. Their tags drown each other out, and a signal that can't be read doesn't hold the lid open. So it closes, even in the middle of a meal, and stays shut until one of them moves.
