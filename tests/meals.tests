@@ -7,8 +7,9 @@ const miso = Identity { number: 0x0ca7_f00d }
 const tofu = Identity { number: 0x70f0_0001 }
 const bandit = Identity { number: 0x0ca7_f00c }
 
-// The time of day that's written as "07:01" or "07:01:30".
-fn time(text: Str) -> Duration {
+// The time of day that's written as "07:01" or "07:01:30". These helpers take a Text, because a
+// thorough run damages each Str, and would then simulate days on end for a time such as "70".
+fn time(text: Text) -> Duration {
   var total = 0s, unit = 1h
   for part in text.split(':') {
     total += unit * (part.to_int() else panic("that's no time of day"))
@@ -18,7 +19,7 @@ fn time(text: Str) -> Duration {
   total
 }
 
-fn meal(start: Str, end: Str, allowance: Duration = 60s) -> Meal {
+fn meal(start: Text, end: Text, allowance: Duration = 60s) -> Meal {
   Meal { start: time(start), end: time(end), allowance }
 }
 
@@ -33,14 +34,14 @@ type Kitchen {
   clock: Duration = 0s,
 }
 
-fn Kitchen.new(clock: Str = "06:59", take plan: Plan = breakfasts()) -> Kitchen {
+fn Kitchen.new(clock: Text = "06:59", take plan: Plan = breakfasts()) -> Kitchen {
   var kitchen = Kitchen {}
   kitchen.set_clock(clock)
   kitchen.driver.set_plan(miso, plan)
   kitchen
 }
 
-fn Kitchen.set_clock(edit self, clock: Str) {
+fn Kitchen.set_clock(edit self, clock: Text) {
   @clock = time(clock)
   @driver.set_clock(@clock)
 }
@@ -53,7 +54,7 @@ fn Kitchen.restart(edit self, take plan: Plan = breakfasts()) {
 
 // Runs until a time later today, and returns the least and the most that the lid was open
 // meanwhile.
-fn Kitchen.watch(edit self, end: Str, cat: Identity? = none) -> (Int, Int) {
+fn Kitchen.watch(edit self, end: Text, cat: Identity? = none) -> (Int, Int) {
   expect time(end) > @clock
   @board.cats = if cat is none { [] } else { [Cat { tag: cat }] }
   var least = @board.lid.percent_open(), most = least
@@ -67,23 +68,23 @@ fn Kitchen.watch(edit self, end: Str, cat: Identity? = none) -> (Int, Int) {
   (least, most)
 }
 
-fn Kitchen.until(edit self, end: Str, cat: Identity? = none) { _ = @watch(end, cat) }
+fn Kitchen.until(edit self, end: Text, cat: Identity? = none) { _ = @watch(end, cat) }
 
-fn Kitchen.expect_shut_until(edit self, end: Str, cat: Identity? = none) {
+fn Kitchen.expect_shut_until(edit self, end: Text, cat: Identity? = none) {
   expect @watch(end, cat) == (0, 0)
 }
 
-fn Kitchen.expect_open_until(edit self, end: Str, cat: Identity? = none) {
+fn Kitchen.expect_open_until(edit self, end: Text, cat: Identity? = none) {
   expect @watch(end, cat) == (100, 100)
 }
 
-fn Kitchen.expect_shut_by(edit self, end: Str, cat: Identity? = none) {
+fn Kitchen.expect_shut_by(edit self, end: Text, cat: Identity? = none) {
   @until(end, cat)
   expect @board.lid.position() == :shut
 }
 
 // Whether the lid opens for a cat who's there between these times. It opens fully, or not at all.
-fn Kitchen.lets_in(edit self, cat: Identity, start: Str, end: Str) -> Bool {
+fn Kitchen.lets_in(edit self, cat: Identity, start: Text, end: Text) -> Bool {
   @expect_shut_by(start)
   (_, most) = @watch(end, cat)
   expect most is 0 | 100
