@@ -1,12 +1,7 @@
 # Notes
 
 ## Open questions about the spec
-- **A new plan that has no meal on.** A new plan doesn't reset a cat's count, but her count is zero
-  while none of her meals is on. The second rule wins, and *any time* has no meals. So a cat who's
-  given *any time* or no meals for a step, and then her old plan, has her whole allowance again.
-  Should her count be kept until her old meal would have ended?
-- **A clock that's set back to before a meal's start** reaches that start again, which renews the
-  allowance. The end of summer time could do that. Should a meal only start once a day?
+None.
 
 ## Rules that must always hold
 1. The lid only starts opening after two valid reads of exactly the same identity, for a cat who's
@@ -24,6 +19,8 @@
 9. A hold never opens the lid, and never keeps it from closing for more than two minutes after the
    step that follows the latest request.
 10. Giving a plan or setting the clock never loses or alters a visit.
+11. Each level in a bowl report was measured at its own setting, during that one check.
+12. Checking the bowl never keeps a due cat from her food, and never opens the lid.
 
 ## Other rules
 ### The clock and the plans
@@ -47,7 +44,11 @@
 - Her count goes back to zero when the clock reaches the start of one of her meals, and is zero
   while none is on. Setting the clock forward by under twelve hours counts as reaching the times
   between, and the new time itself. Any other setting is backward, and reaches nothing.
-- Nothing else resets the count, not even a new plan. It goes on past her allowance.
+- A meal can start more than once a day. A clock that's set back to before its start, as at the end
+  of summer time, reaches that start again, which renews the allowance.
+- A new plan keeps her count only if one of its meals is on, and *any time* has no meals. So a cat
+  who's given *any time* or no meals for a step, and then her old plan, has her allowance again.
+- Nothing else resets the count. It goes on past her allowance.
 - A cat is *due* if her plan is *any time*, or if one of her meals is on and her count is under its
   allowance. For a read or a sighting, that's decided at the step that collects it.
 - What a cat has left is as of the last step: no limit, some time, or nothing.
@@ -97,3 +98,15 @@
 - A read that's collected over three seconds late doesn't move the lid, but still counts for a visit.
 - A full list drops its oldest visit even if that's still going on, and the cat then starts a new one.
 - Visits are kept in memory, and are timed from start-up, whatever the clock says.
+
+### Bowl checks
+- A *bowl check* probes once at each of the 64 settings, on top of the antenna's usual work, and
+  measures whatever is there. It takes about a second, and goes on if the bowl changes meanwhile.
+- It's finished within two seconds of the step after it's asked for, if steps come when the driver
+  asks for them. That holds during a meal, and for a new driver. After a stall it carries on.
+- Asking while a check is waiting or under way does nothing more.
+- The report is of the latest finished check, and there's none before that. Its best setting has the
+  highest level, and is the lowest of any that tie.
+- A check's finishing time is that of the step which made its last probe, since start-up.
+- A check isn't taken for movement, and doesn't retune the antenna to its best setting.
+- A new driver has no report, and no check waiting or under way.
