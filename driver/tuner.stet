@@ -44,7 +44,7 @@ fn higher(best: Peak, candidate: Int) -> Peak {
   if level > best.level { Peak { setting, level } } else { best }
 }
 
-fn measure(setting: Setting) -> Level {
+pub fn measure(setting: Setting) -> Level {
   claim before Antenna.probe() { last Antenna.tune(tuned) returned _ and tuned == setting }
   claim last Antenna.probe returned level and level == result
 

@@ -1,0 +1,78 @@
+import ../hardware { max_edges }
+
+const home = 20
+
+type FakeAntenna {
+  curve: [Level; 64] = [0; 64],
+  setting: Setting = home,
+  probed: List<Setting> = [],
+}
+
+FakeAntenna is Antenna {
+  fn tune(edit self, setting: Setting) { @setting = setting }
+
+  fn probe(edit self) -> Level {
+    @probed.push(@setting)
+    @curve[@setting]
+  }
+
+  fn start_read(self) { panic("a check doesn't read") }
+  fn finish_read(self, edit _edges: [u16; max_edges]) -> Size { panic("a check doesn't read") }
+}
+
+type Bench { check: BowlCheck = BowlCheck.new(), antenna: FakeAntenna = FakeAntenna {} }
+
+fn Bench.step(edit self, now: Duration) {
+  with Antenna = edit @antenna { @check.step(now, home) }
+  expect @antenna.setting == home
+}
+
+fn Bench.check_bowl(edit self, curve: [Level; 64]) -> BowlReport {
+  @antenna.curve = curve
+  @check.ask()
+  for seconds in 1..=5 { @step(seconds * 1s) }
+  @check.report else panic("the check didn't finish")
+}
+
+test "nothing is probed until a check is asked for, and then each setting is, once" {
+  var bench = Bench {}
+  bench.step(0s)
+  expect bench.antenna.probed.is_empty() and bench.check.report is none
+
+  report = bench.check_bowl([500; 64])
+  bench.step(6s)
+  expect bench.antenna.probed == List.filled_by(64, setting => setting)
+  expect bench.check.report == report and report.finished == 5s
+}
+
+test "a report has just the levels of its own check" (earlier: [Level; 64], curve: [Level; 64]) {
+  var bench = Bench {}
+  _ = bench.check_bowl(earlier)
+  report = bench.check_bowl(curve)
+  expect report.levels == curve
+  expect report.best_setting == curve.find(try curve.max())
+}
+
+test "of settings that tie, the lowest is best" {
+  var bench = Bench {}, curve: [Level; 64] = [0; 64]
+  expect bench.check_bowl(curve).best_setting == 0
+  for setting in reverse 0..64 {
+    curve[setting] = 1023
+    expect bench.check_bowl(curve).best_setting == setting
+  }
+}
+
+test "while a check is under way, asking does nothing and the last report stays" {
+  var bench = Bench {}
+  earlier = bench.check_bowl([500; 64])
+  bench.antenna = FakeAntenna { curve: [700; 64] }
+  for seconds in 11..=15 {
+    bench.check.ask()
+    expect bench.check.report == earlier
+    bench.step(seconds * 1s)
+  }
+
+  bench.step(16s)
+  expect bench.check.report == BowlReport { levels: [700; 64], best_setting: 0, finished: 15s }
+  expect bench.antenna.probed.size == 64
+}
