@@ -7,6 +7,7 @@ pub module
 // The driver has no panics of its own, but a board may, as the simulator does.
 must only panic explicitly
 
+import ./driver/bowl_check { BowlCheck }
 import ./driver/clock { is_in_day }
 import ./driver/decoder
 import ./driver/diet
@@ -28,6 +29,7 @@ pub type Plan = plan.Plan
 pub type Meal = plan.Meal
 pub type Refusal = plan.Refusal
 pub type TimeLeft = diet.TimeLeft
+pub type BowlReport = bowl_check.BowlReport
 
 pub type Feeder {
   reader: Reader,
@@ -36,6 +38,7 @@ pub type Feeder {
   log: VisitLog,
   timer: EatingTimer,
   schedule: Schedule,
+  bowl_check: BowlCheck,
   hold: Hold = :off,
   last_step: Duration = 0s,
 }
@@ -91,6 +94,9 @@ pub type Feeder {
     @hold == :off or @hold == old @hold or (old @hold == :asked and @hold == :since(@last_step))
   }
 
+  // Only the owner's request can start a bowl check, and only a step can move one on.
+  claim every pub method except [step, check_bowl] { identical(@bowl_check, old @bowl_check) }
+
 // The rules are claimed of `step`, so nothing else may reach the hardware.
 claim never uses Antenna except [Feeder.step]
 claim never uses Motor except [Feeder.step]
@@ -104,6 +110,7 @@ pub fn Feeder.new(take allowed: List<Identity>, max_visits: Capacity = 256) -> F
   claim identical(result.reader, Reader.new()) and identical(result.lid, Lid.new())
   claim identical(result.log, VisitLog.new(max_visits))
   claim result.hold == :off and result.timer.seen_eating.is_empty()
+  claim result.bowl_check.next is none and result.bowl_report() is none
 
   Feeder {
     reader: Reader.new(),
@@ -112,6 +119,7 @@ pub fn Feeder.new(take allowed: List<Identity>, max_visits: Capacity = 256) -> F
     log: VisitLog.new(max_visits),
     timer: EatingTimer.new(),
     schedule: Schedule.new(allowed),
+    bowl_check: BowlCheck.new(),
   }
 }
 
@@ -159,9 +167,10 @@ pub fn Feeder.step(edit self, now: Duration) -> Duration uses hardware.Antenna, 
   claim not (old @lid).is_closing_on_something(now) or Motor.drive(:opening) called
   claim if @lid.motion != :stopped { result <= now + 10ms }
 
-  // The antenna is only used, and the reader only changed, by one step of the reader. So its claims
-  // about tuning and rest hold from one call to the next. The same goes for the motor and the lid.
-  claim never uses Antenna except [Reader.step]
+  // Apart from a bowl check, the antenna is only used, and the reader only changed, by one step of
+  // the reader. So its claims about tuning and rest hold from one call to the next. The same goes
+  // for the motor and the lid.
+  claim never uses Antenna except [Reader.step, BowlCheck.step]
   claim Reader.step.calls.size == 1
   claim before Reader.step(given, time) { identical(given, old @reader) and time == now }
   claim every Reader.step(stepped) returned _ { identical(stepped, @reader) }
@@ -170,6 +179,28 @@ pub fn Feeder.step(edit self, now: Duration) -> Duration uses hardware.Antenna, 
   claim Lid.step.calls.size == 1
   claim before Lid.step(given, time) { identical(given, old @lid) and time == now }
   claim every Lid.step(stepped) returned _ { identical(stepped, @lid) }
+
+  // A bowl check has one turn in each round but the first, in the step that ends the round's work.
+  claim BowlCheck.step.calls.size <= 1
+  claim BowlCheck.step called
+    == (not old @reader.is_first_round
+      and now >= (old @reader).due_time()
+      and not @reader.is_reading)
+  claim before BowlCheck.step(given, time) { identical(given, old @bowl_check) and time == now }
+  claim every BowlCheck.step(stepped) returned _ { identical(stepped, @bowl_check) }
+  claim BowlCheck.step called or identical(@bowl_check, old @bowl_check)
+
+  // It never spoils a read, even an earlier driver's, nor leaves the antenna out of tune for the
+  // next. It waits until the lid has been seen to, and doesn't make the longest step any longer.
+  claim before BowlCheck.step(_) {
+    not old @reader.is_first_round
+      and Antenna.start_read never called
+      and (not old @reader.is_reading or Antenna.finish_read called)
+      and Lid.step returned _
+  }
+
+  claim every BowlCheck.step(_, _, home) returned _ { home == @reader.setting }
+  claim Antenna.probe.calls.size <= 14
 
   // The lid is always asked to move when the reads call for it. Nothing else asks it to open, which
   // would stop it from being forced.
@@ -258,6 +289,7 @@ pub fn Feeder.step(edit self, now: Duration) -> Duration uses hardware.Antenna, 
 
   // A lid that isn't shut needs reads before it can close, even if it was pried open.
   must_read = @lid.position != :shut or @presence.hears_served_cat()
+  had_antenna_work = @reader.has_work(now)
   var demand: Demand = :stay
   if @reader.step(now, must_read) is some(read) {
     // A read that's collected too late to move the lid still shows who was there when it ran.
@@ -273,6 +305,10 @@ pub fn Feeder.step(edit self, now: Duration) -> Duration uses hardware.Antenna, 
 
   @hold = @hold.at(now)
   @lid.step(now, demand, is_held: @hold != :off)
+
+  // A bowl check only gets the antenna once the round is done with it, so the cats come first.
+  if had_antenna_work and not @reader.is_reading { @bowl_check.step(now, home: @reader.setting) }
+
   wake_time = @reader.wake_time()
   min(wake_time, @lid.wake_time(now) else wake_time)
 }
@@ -331,6 +367,20 @@ pub fn Feeder.end_hold(edit self) {
 
   @hold = :off
 }
+
+// Asks for a probe at each of the antenna's 64 settings, which is done within two seconds of the
+// next step. It measures whatever is there, animals included. If a check is already waiting or
+// under way, this does nothing.
+pub fn Feeder.check_bowl(edit self) {
+  claim identical(self, Feeder { ..old self, bowl_check: @bowl_check })
+  claim @bowl_check.next == (old @bowl_check.next else 0)
+  claim @bowl_check.levels == old @bowl_check.levels and @bowl_report() == (old self).bowl_report()
+
+  @bowl_check.ask()
+}
+
+// What the latest finished bowl check found, or none if this driver hasn't finished one.
+pub fn Feeder.bowl_report(self) -> BowlReport? { @bowl_check.report }
 
 // Every cat that was read twice within three seconds, allowed or not, in order of arrival. A visit
 // that's still going on is included.

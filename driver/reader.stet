@@ -1,4 +1,4 @@
-// Decides when the antenna is on. Nothing else in the driver uses it.
+// Decides when the antenna is on. Only a bowl check uses it otherwise, once a round's work is done.
 //
 // The work goes in rounds. Each begins with a brief probe, and while nothing moves, that's all.
 // If there's a reason to read, the round goes on to retune, and only then starts one read.
@@ -33,7 +33,7 @@ pub type Reader {
   pub readonly is_reading: Bool = false,
   pub readonly next_round: Duration = 0s,
   pub readonly last_read: Duration = 0s,
-  setting: Setting = 0,
+  pub readonly setting: Setting = 0,
 
   // The level after the last tuning. It doesn't follow later probes, or a cat could creep up.
   baseline: Level = 0,
@@ -53,6 +53,9 @@ pub fn Reader.new() -> Reader {
 pub fn Reader.wake_time(self) -> Duration {
   if @is_reading { @last_read + time_to_finish } else { @next_round }
 }
+
+// Whether a step at this time uses the antenna, for a round or to collect its read.
+pub fn Reader.has_work(self, now: Duration) -> Bool { not @is_first_round and now >= @wake_time() }
 
 // Does whatever is due, and returns the read that it finished, if any. With `must_read`, a round
 // reads even if nothing has moved.
@@ -108,6 +111,11 @@ pub fn Reader.step(edit self, now: Duration, must_read: Bool) -> Read? {
 
   claim Antenna.start_read called or @baseline == old @baseline
   claim every tuner.retune(_) returned peak { @baseline == peak.level }
+
+  // A round that doesn't read has just its one probe, on the setting that the last tuning found.
+  claim Antenna.start_read called
+    or (Antenna.probe.calls.size <= 1 and Antenna.tune never called and @setting == old @setting)
+  claim every tuner.retune(_) returned peak { @setting == peak.setting }
 
   // A read runs on the setting that tuning has just found, and is collected once it's had its time.
   claim before Antenna.start_read() {

@@ -1,0 +1,132 @@
+// The owner compares bowls.
+
+import feeder { BowlReport, Feeder, Identity }
+import ../hardware { Antenna, Level, Motor, Setting, max_edges }
+import ../simulator { Board, Cat, steel_bowl }
+
+const miso = Identity { number: 0x0ca7_f00d }
+
+type Kitchen {
+  driver: Feeder = Feeder.new([miso]),
+  board: Board = Board.new(),
+  has_lid_moved: Bool = false,
+}
+
+fn Kitchen.run_until(edit self, end: Duration) {
+  while @board.now < end {
+    now = @board.now
+    wake_time = with Antenna, Motor = edit @board { @driver.step(now) }
+    if @board.lid.motion != :stopped { @has_lid_moved = true }
+    @board.wait_until(min(wake_time, end))
+  }
+}
+
+fn Kitchen.ask_at(edit self, time: Duration) {
+  @run_until(time)
+  @driver.check_bowl()
+}
+
+fn Kitchen.report_at(edit self, time: Duration) -> BowlReport? {
+  @run_until(time)
+  @driver.bowl_report()
+}
+
+test "a check finds the plastic bowl's peak, and an idle feeder stays idle" {
+  var kitchen = Kitchen {}
+  expect kitchen.report_at(9s) is none
+  kitchen.ask_at(10s)
+  antenna_time = kitchen.board.antenna_time
+
+  report = try kitchen.report_at(13s)
+  expect 10s <= report.finished <= 12s and report.best_setting == 20
+  expect 898 <= report.levels[20] <= 902
+  expect 851 <= report.levels[19] <= 855 and 851 <= report.levels[21] <= 855
+  expect 131 <= report.levels[0] <= 135 and 60 <= report.levels[63] <= 64
+
+  kitchen.run_until(30s)
+  expect not kitchen.has_lid_moved and kitchen.driver.visits().is_empty()
+  expect kitchen.board.antenna_time - antenna_time < 35ms
+}
+
+test "the report stays as it was until a check of the steel bowl has finished" {
+  var kitchen = Kitchen {}
+  kitchen.ask_at(10s)
+  plastic = try kitchen.report_at(13s)
+  kitchen.run_until(15s)
+  kitchen.board.bowl = steel_bowl
+  expect kitchen.report_at(19s) == plastic
+  kitchen.ask_at(20s)
+  expect kitchen.driver.bowl_report() == plastic
+  expect kitchen.report_at(20.5s) == plastic
+
+  steel = try kitchen.report_at(23s)
+  expect 20s <= steel.finished <= 22s and steel.best_setting == 43
+  expect 698 <= steel.levels[43] <= 702 and 88 <= steel.levels[20] <= 92
+}
+
+test "a check measures an animal too" {
+  var kitchen = Kitchen {}
+  kitchen.run_until(10s)
+  kitchen.board.cats = [Cat { tag: none }]
+  kitchen.ask_at(20s)
+  report = try kitchen.report_at(23s)
+  expect report.best_setting == 19 and 812 <= report.levels[19] <= 816
+}
+
+test "asking three times makes one check, and Miso is fed afterward" {
+  var kitchen = Kitchen {}
+  kitchen.board.bowl = steel_bowl
+  for _ in 0..3 { kitchen.ask_at(10s) }
+  antenna_time = kitchen.board.antenna_time
+  report = try kitchen.report_at(13s)
+  expect report.best_setting == 43
+  kitchen.run_until(20s)
+  expect kitchen.board.antenna_time - antenna_time < 25ms
+
+  kitchen.board.cats = [Cat { tag: miso }]
+  kitchen.run_until(22s)
+  expect kitchen.board.lid.position() == :open
+  kitchen.run_until(30s)
+  kitchen.board.cats = []
+  expect kitchen.report_at(35s) == report
+  expect kitchen.board.lid.position() == :shut
+  expect kitchen.driver.visits().map(visit => visit.cat) == [miso]
+}
+
+// It hears no tags, and has no noise.
+type DeafAntenna { levels: [Level; 64], setting: Setting = 0 }
+
+DeafAntenna is Antenna {
+  fn tune(edit self, setting: Setting) { @setting = setting }
+  fn probe(self) -> Level { @levels[@setting] }
+  fn start_read(self) {}
+  fn finish_read(self, edit _edges: [u16; max_edges]) -> Size { 0 }
+}
+
+test "the report has just what the board gave, and the lowest of the best settings" {
+  (last_level, best_setting) = each((500, 12), (801, 63))
+  var levels: [Level; 64] = [500; 64]
+  (levels[12], levels[40], levels[63]) = (800, 800, last_level)
+
+  var driver = Feeder.new([miso]), now = 0s
+  with Antenna = (DeafAntenna { levels }), Motor = Board.new() {
+    while now < 10s { now = min(driver.step(now), 10s) }
+    driver.check_bowl()
+    while now < 13s { now = driver.step(now) }
+  }
+
+  report = try driver.bowl_report()
+  expect report.levels == levels and report.best_setting == best_setting
+}
+
+test "a new driver has no report, and no check waiting or under way" {
+  var kitchen = Kitchen {}
+  kitchen.ask_at(10s)
+  kitchen.ask_at(20s)
+  kitchen.run_until(each(20s, 20.5s))
+  kitchen.driver = Feeder.new([miso])
+  expect kitchen.driver.bowl_report() is none
+  expect kitchen.report_at(30s) is none
+  kitchen.ask_at(40s)
+  expect kitchen.report_at(43s)?.best_setting == 20
+}
