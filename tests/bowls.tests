@@ -1,10 +1,11 @@
 // The owner compares bowls.
 
-import feeder { BowlReport, Feeder, Identity }
-import ../hardware { Antenna, Level, Motor, Setting, max_edges }
-import ../simulator { Board, Cat, steel_bowl }
+import feeder { BowlReport, Feeder, Identity, Visit }
+import ../hardware { Antenna, Level, Motion, Motor, Setting, max_edges, read_time }
+import ../simulator { Board, Bowl, Cat, plastic_bowl, steel_bowl }
 
 const miso = Identity { number: 0x0ca7_f00d }
+const bandit = Identity { number: 0x0ca7_f00c }
 
 type Kitchen {
   driver: Feeder = Feeder.new([miso]),
@@ -129,4 +130,46 @@ test "a new driver has no report, and no check waiting or under way" {
   expect kitchen.report_at(30s) is none
   kitchen.ask_at(40s)
   expect kitchen.report_at(43s)?.best_setting == 20
+}
+
+// What the cats and the owner see of the feeder at one of its steps.
+data Seen { time: Duration, motion: Motion, is_reading: Bool, tuned_to: Setting }
+
+// A cat comes for three seconds, and the driver is stepped just when it asks. The owner asks for
+// a check before each step from `asks_from` on, and so again as soon as one has finished.
+fn watch_visit(
+  bowl: Bowl,
+  cat: Identity,
+  comes: Duration,
+  asks_from: Duration?,
+) -> (List<Seen>, List<Visit>) {
+  var driver = Feeder.new([miso]), board = Board.new(), seen = List<Seen>()
+  board.bowl = bowl
+  while board.now < 20s {
+    (time, antenna_time) = (board.now, board.antenna_time)
+    board.cats = if comes <= time < comes + 3s { [Cat { tag: cat }] } else { [] }
+    if asks_from is some(start) and time >= start { driver.check_bowl() }
+    wake_time = with Antenna, Motor = edit board { driver.step(time) }
+    is_reading = board.antenna_time - antenna_time >= read_time
+    seen.push(Seen { time, motion: board.lid.motion, is_reading, tuned_to: board.setting })
+    board.wait_until(wake_time)
+  }
+
+  expect (driver.bowl_report() is none) == (asks_from is none)
+  (seen, copy driver.visits())
+}
+
+type Millis = Int where 0 <= it <= 10_000
+
+test "checks, even one after another, change no step, read, move of the lid or visit" (
+  comes_ms: Millis,
+  asks_ms: Millis,
+  is_steel: Bool,
+  is_thief: Bool,
+) {
+  bowl = if is_steel { steel_bowl } else { plastic_bowl }
+  cat = if is_thief { bandit } else { miso }
+  (seen, visits) = watch_visit(bowl, cat, comes_ms * 1ms, asks_ms * 1ms)
+  expect (seen, visits) == watch_visit(bowl, cat, comes_ms * 1ms, none)
+  expect seen.any(step => step.motion == :opening) == not is_thief
 }

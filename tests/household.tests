@@ -1,7 +1,7 @@
 // Puts the feeder through generated households, and judges it by what's really in the kitchen,
 // and not by what the driver believes.
 
-import feeder { Feeder, Identity, Visit }
+import feeder { BowlReport, Feeder, Identity, Visit }
 import ../hardware { Antenna, Motion, Motor, Setting, read_time }
 import ../simulator { Board, Bowl, Cat, Obstacle, Percent }
 
@@ -21,10 +21,12 @@ type Request = start_hold | end_hold
 
 // The kitchen stays like this for up to five seconds. Miso and Tofu are both allowed, and take
 // turns as the dieter. A scene may begin with a new driver, whatever the old one was doing,
-// with the owner starting or ending a hold, and with someone lifting the lid.
+// with the owner starting or ending a hold or asking for a bowl check, and with someone lifting the
+// lid.
 data Scene {
   has_new_driver: Bool = false,
   request: Request? = none,
+  checks_bowl: Bool = false,
   dieter: Spot = :away,
   is_tofu: Bool = false,
   bandit: Spot = :away,
@@ -52,6 +54,24 @@ fn Scene.sole_eater(self) -> Identity? {
   }
 }
 
+fn Scene.set_up(self, edit board: Board) {
+  board.bowl = Bowl { best_setting: @best_setting, best_level: 800 }
+  board.cats = [
+    Cat { tag: @dieter_tag(), distance_mm: @dieter.distance_mm },
+    Cat { tag: bandit, distance_mm: @bandit.distance_mm },
+  ]
+}
+
+// What a probe at this setting gives, on a board that no driver has touched.
+fn Scene.level_at(self, setting: Setting) -> Int {
+  var board = Board.new()
+  @set_up(edit board)
+  with Antenna = edit board {
+    Antenna.tune(setting)
+    Antenna.probe()
+  }
+}
+
 // How things really stood at one of the driver's steps.
 data Snapshot { time: Duration, scene: Scene, is_lid_shut: Bool, is_held: Bool }
 
@@ -67,6 +87,10 @@ type Household {
   paw_last_on_lid: Duration = -1h,
   hold_ends: Duration = 0s,
 
+  // When the owner asked for a check that hasn't finished, and the report that she last saw.
+  check_asked: Duration? = none,
+  report: BowlReport? = none,
+
   // Whether this driver has had a step yet, and when the lid was pried from shut behind its back.
   is_driver_new: Bool = true,
   pried_at: Duration? = none,
@@ -76,6 +100,7 @@ type Household {
 fn Household.play(edit self, scene: Scene) {
   if scene.has_new_driver {
     (@driver, @is_driver_new, @hold_ends) = (Feeder.new([miso, tofu]), true, 0s)
+    (@check_asked, @report) = (none, none)
   }
 
   // No time passes before the next step, so a hold's two minutes start now.
@@ -87,16 +112,16 @@ fn Household.play(edit self, scene: Scene) {
     @hold_ends = 0s
   }
 
+  if scene.checks_bowl {
+    @driver.check_bowl()
+    @check_asked = @check_asked else @board.now
+  }
+
   if scene.lid_lifted_to is some(percent_open) and percent_open > @board.lid.percent_open() {
     @board.lid.force_to(percent_open)
   }
 
-  @board.bowl = Bowl { best_setting: scene.best_setting, best_level: 800 }
-  @board.cats = [
-    Cat { tag: scene.dieter_tag(), distance_mm: scene.dieter.distance_mm },
-    Cat { tag: bandit, distance_mm: scene.bandit.distance_mm },
-  ]
-
+  scene.set_up(edit @board)
   load_grams: u16 = if @is_clutch_slipping { 100 } else { 400 }
   @board.lid.under = scene.head_under_lid.map(percent_open => Obstacle { percent_open, load_grams })
   @board.lid.on_top = scene.paw_on_lid.map(percent_open => Obstacle { percent_open, load_grams })
@@ -111,6 +136,7 @@ fn Household.play(edit self, scene: Scene) {
     (is_lid_shut, is_held) = (@board.lid.position() == :shut, now < @hold_ends)
     @judge(scene, before, is_held)
     @history.push(Snapshot { time: now, scene, is_lid_shut, is_held })
+    @judge_check(now)
     @is_driver_new = false
     @board.wait_until(min(wake_time, end))
   }
@@ -170,6 +196,25 @@ fn Household.judge_opening(self) {
   if is_cut_short and not @is_driver_new and @motion_began - @paw_last_on_lid > 50ms {
     expect @pried_at is not none and running_time >= 197ms
   }
+}
+
+// The report only changes when a check that was asked for finishes, which takes under two seconds.
+fn Household.judge_check(edit self, now: Duration) {
+  if @check_asked is some(asked) { expect now - asked <= 2s }
+  if @driver.bowl_report() == @report { return }
+
+  asked = @check_asked else panic("the report changed, though no check was asked for")
+  report = @driver.bowl_report() else panic("the report was lost")
+  expect report.finished == now
+
+  // Each level is, but for noise, what that setting really gave at some time during the check.
+  var scenes = @history.filter(snapshot => snapshot.time >= asked).map(snapshot => snapshot.scene)
+  scenes.dedup()
+  for setting, level in report.levels {
+    expect scenes.any(scene => (scene.level_at(setting) - level).abs() <= 4)
+  }
+
+  (@check_asked, @report) = (none, report)
 }
 
 // How things stood during the reads that began from `first` to `last`.
