@@ -173,3 +173,35 @@ test "checks, even one after another, change no step, read, move of the lid or v
   expect (seen, visits) == watch_visit(bowl, cat, comes_ms * 1ms, none)
   expect seen.any(step => step.motion == :opening) == not is_thief
 }
+
+test "a check takes under two seconds from the next step, however late that is" (
+  asks_ms: Millis,
+  stall_ms: Millis,
+  is_miso_there: Bool,
+) {
+  var kitchen = Kitchen {}
+  if is_miso_there { kitchen.board.cats = [Cat { tag: miso }] }
+  kitchen.ask_at(asks_ms * 1ms)
+  kitchen.board.wait_until(kitchen.board.now + stall_ms * 1ms)
+  next_step = kitchen.board.now
+  report = try kitchen.report_at(next_step + 2s)
+  expect next_step <= report.finished <= next_step + 2s
+}
+
+// The board panics if it's tuned or probed during a read.
+test "a new driver's check waits for the last driver's read" {
+  var kitchen = Kitchen {}
+  kitchen.board.cats = [Cat { tag: miso }]
+  kitchen.run_until(2010ms)
+  kitchen.driver = Feeder.new([miso])
+  kitchen.driver.check_bowl()
+  expect kitchen.report_at(4010ms)?.best_setting == 19
+}
+
+test "a check that's stalled partway carries on" {
+  var kitchen = Kitchen {}
+  kitchen.ask_at(10s)
+  expect kitchen.report_at(10.6s) is none
+  kitchen.board.wait_until(1h)
+  expect kitchen.report_at(1h + 400ms)?.best_setting == 20
+}
