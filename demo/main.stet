@@ -1,6 +1,6 @@
 // A day in a kitchen. Miso is on a special diet, and Bandit would like some of it.
 
-import feeder { Feeder, Identity, Meal, Visit }
+import feeder { BowlReport, Feeder, Identity, Meal, Visit }
 import ../simulator { Board, Cat, Obstacle, steel_bowl }
 
 const miso = Identity { number: 0x0ca7_f00d }
@@ -12,7 +12,11 @@ const meals: List<Meal> = [
   Meal { start: 18h, end: 19h, allowance: 10m },
 ]
 
-type Kitchen { board: Board = Board.new(), driver: Feeder = Feeder.new([]) }
+type Kitchen {
+  board: Board = Board.new(),
+  driver: Feeder = Feeder.new([]),
+  bowl_reports: List<(Text, BowlReport)> = [],
+}
 
 fn Kitchen.wait_until(edit self, time: Duration) { @board.run(edit @driver, time - @board.now) }
 
@@ -26,6 +30,13 @@ fn Kitchen.visit(edit self, tag: Identity, stay: Duration, distance_mm: Size = 6
   @board.cats = [Cat { tag, distance_mm }]
   @board.run(edit @driver, stay)
   @board.cats = []
+}
+
+fn Kitchen.check_bowl(edit self, name: Str) {
+  @driver.check_bowl()
+  @board.run(edit @driver, 2s)
+  report = @driver.bowl_report() else panic("a check takes under two seconds")
+  @bowl_reports.push((name, report))
 }
 
 fn live_a_day() -> Kitchen {
@@ -42,9 +53,13 @@ fn live_a_day() -> Kitchen {
   kitchen.wait_until(7h + 30m)
   kitchen.visit(miso, 1m)
 
-  // The owner swaps the plastic bowl for a steel one, and Bandit has a nap beside it.
+  // With nobody near, the owner compares the plastic bowl with a steel one. That stays in, and
+  // Bandit has a nap beside it.
+  kitchen.wait_until(11h + 59m)
+  kitchen.check_bowl("plastic")
   kitchen.wait_until(12h)
   kitchen.board.bowl = steel_bowl
+  kitchen.check_bowl("steel")
   kitchen.wait_until(12h + 30m)
   kitchen.visit(miso, 3m)
   kitchen.wait_until(14h)
@@ -81,12 +96,19 @@ fn describe(visit: Visit) -> Text {
   "{time_of_day(visit.arrived)} to {time_of_day(visit.last_seen)}  {name}  {visit.cat}  {outcome}"
 }
 
+fn describe_bowl(name: Str, report: BowlReport) -> Text {
+  best = "level {report.levels[report.best_setting]} at setting {report.best_setting}"
+  "At {time_of_day(report.finished)}, the {name} bowl's best was {best}."
+}
+
 fn main() {
   kitchen = live_a_day()
   for visit in kitchen.driver.visits() { Console.print(describe(visit)) }
   if kitchen.driver.last_blocked() is some(time) {
     Console.print("The lid last met resistance at {time_of_day(time)}.")
   }
+
+  for (name, report) in kitchen.bowl_reports { Console.print(describe_bowl(name, report)) }
 
   percent_on =
     100.0 * kitchen.board.antenna_time.float_seconds() / kitchen.board.now.float_seconds()

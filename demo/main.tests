@@ -13,4 +13,6 @@ test "over a whole day, Miso has three meals and the antenna is on for under 1% 
     ]
   expect kitchen.board.antenna_time < 24h / 100
   expect kitchen.board.lid.position() == :shut
+  expect kitchen.bowl_reports.map(((name, report)) => (name, report.best_setting))
+    == [("plastic", 20), ("steel", 43)]
 }
