@@ -1,5 +1,5 @@
 # feeder
-A driver for a cat feeder that opens for the right cat, at her meal times. It probes for an approaching animal, retunes its antenna around metal bowls, decodes a weak tag from edge timings, works the lid, and keeps a list of visits. It comes with a simulated feeder to run on.
+A driver for a cat feeder that opens for the right cat, at her meal times. It probes for an approaching animal, retunes its antenna around metal bowls, decodes a weak tag from edge timings, works the lid, keeps a list of visits, and can check how well a bowl suits the antenna. It comes with a simulated feeder to run on.
 
 ## Using it
 Add the package to a program with `stet add DIR home/feeder`, where DIR is this folder.
@@ -23,7 +23,7 @@ fn main() {
 }
 ```
 
-For a board of your own, provide the `Antenna` and `Motor` ports in hardware.stet. Then call `step` with the time since start-up, sleep until the time that it returns, and repeat, as `Board.run` does. The lid is only watched during a step, so a real board needs a watchdog that stops the motor if the program dies. A new `Feeder` can take over the board at any time. It starts with no visits and no hold, and knows nothing of earlier plans, counts or clock settings.
+For a board of your own, provide the `Antenna` and `Motor` ports in hardware.stet. Then call `step` with the time since start-up, sleep until the time that it returns, and repeat, as `Board.run` does. The lid is only watched during a step, so a real board needs a watchdog that stops the motor if the program dies. A new `Feeder` can take over the board at any time. It starts with no visits, no hold, and no bowl check or report, and knows nothing of earlier plans, counts or clock settings.
 
 | Call | What it does |
 |-|-|
@@ -34,6 +34,8 @@ For a board of your own, provide the `Antenna` and `Motor` ports in hardware.ste
 | `time_left(cat)` | Says how much eating time she had left at the last step: `:no_limit`, `:time(left)` or `:nothing`. |
 | `start_hold()` | Keeps the lid from starting to close for two minutes from the next step, so that you can lift it by hand and fill the bowl. Asking again starts the two minutes again. |
 | `end_hold()` | Ends the hold early, if there is one. |
+| `check_bowl()` | Asks for a probe at each of the 64 capacitor settings, on top of the antenna's usual work. That's finished within two seconds of the next step, if steps come when the driver asks for them. Asking before it has finished does nothing more. |
+| `bowl_report()` | Gives the `BowlReport` of the latest finished check, or none: its `levels` by setting, its `best_setting`, and when it `finished` (since start-up). The best setting has the highest level, and is the lowest of any that tie. |
 | `visits()` | Lists each cat that was read twice within three seconds, allowed or not: when she came and was last seen (since start-up, and not by the clock), whether she was due, whether the lid was open, and her eating time. |
 | `dropped_visits()` | Counts the oldest visits, which were dropped to stay within `max_visits`. |
 | `last_blocked()` | Says when the lid last met resistance. |
@@ -55,6 +57,8 @@ A `Meal` comes every day. It's on from its `start` until just before its `end`, 
     18:15:01 to 18:20:00  Miso    0ca7f00d  fed for 299 s
     18:20:02 to 18:20:07  Bandit  0ca7f00c  found the lid open for 5 s
     The lid last met resistance at 18:20:04.
+    At 11:59:01, the plastic bowl's best was level 899 at setting 20.
+    At 12:00:01, the steel bowl's best was level 702 at setting 43.
     The antenna was on for 0.45% of the day.
 
 ## What an owner should know
@@ -66,9 +70,12 @@ A `Meal` comes every day. It's on from its `start` until just before its `end`, 
 - **Two cats that are equally near can shut each other out,** even if both are due. Their tags drown each other out, and a signal that can't be read doesn't hold the lid open. So it closes, even in the middle of a meal, and stays shut until one of them moves.
 - **A crumb under the lid after a meal is treated like a head.** The lid keeps backing away fully and trying again, which leaves the food uncovered most of the time. To notice it, have your program watch `last_blocked()`, which stays within the last few seconds until the crumb is cleared.
 - **A hold doesn't know whose hand it is.** Once the lid is lifted, or has opened for a cat, it stays open for anyone until the hold is over. A lid that's pried during a hold isn't forced. So call `end_hold()` when you're done. A lid that's already closing when you ask goes on closing.
+- **Bowls are best compared with nobody near.** A check measures whatever is there, animals included, and on the simulator a cat at the bowl takes about a tenth off the best level. It's spread over about a second, so leave the bowl alone until the report's `finished` time changes. The higher a bowl's best level, the further off a tag can be read. Each level is one probe, so a difference of a few is only noise.
 
 ## How it works
 Four times a second, a 200 µs probe measures the antenna's voltage. If that has changed, the driver climbs through the 64 capacitor settings to the new peak, and then reads for 35 ms. A read holds two frames of the tag's signal, which tag.stet describes: a sync mark, a 32-bit identity and a 24-bit CRC. The decoder lays the two frames over each other, so that jitter and false pulses are outvoted, and takes about a microsecond on a desktop processor. The heap only holds the visits, the plans, and the cats that were lately at an open lid. Each step looks through all the meals, which takes about 6 µs for one every minute of the day.
+
+A bowl check goes in five batches of up to 13 probes, one in each round. A batch comes once the round's own work is done and the lid has been seen to, and ends by tuning back. So no read has to wait for it, and the next probe doesn't look like movement.
 
 ## What's proved
 These hold whatever the board answers, and however early or late the steps come. They're about the driver's calls to the board, so they stop at the ports in hardware.stet: that the board keeps to its times, and that its sensors tell the truth, is assumed. Times are by the `now` that each step is given, and allow for nothing in a step but its probes, so a step that's held up partway can cut its read short. Of the driver's calls, only `step` can reach the hardware.
@@ -94,7 +101,7 @@ These hold whatever the board answers, and however early or late the steps come.
 
 **The antenna**
 - No tuning or probing runs between the start of a read and its finish. A read starts on the setting that tuning has just found, and isn't finished before it has had its time.
-- The antenna is used in rounds that start at least 250 ms apart, with at most 14 probes and one read in each. With the times in hardware.stet, that's at most 38 ms a round, or 15.2%.
+- The antenna is used in rounds that start at least 250 ms apart, with at most 14 probes and one read in each. With the times in hardware.stet, that's at most 38 ms a round, or 15.2%. A bowl check adds at most 13 probes to a round, which makes it 41 ms, or 16.4%. No step has more than 14 probes.
 - A new driver leaves the antenna alone in its first round, so a read that an earlier one started has time to end.
 - `step` asks to be called when the next round or the end of a read is due, and then does that work.
 - Any later round reads if the lid was last sensed not to be shut, if a served cat is in the last twelve reads, or if the last read was 30 seconds ago (2 seconds, if a tag was heard in the last 10). It also reads if its probe is more than 5 away from the level that tuning last found, and so do the next seven rounds, and eight at start-up. No other round reads.
@@ -105,6 +112,14 @@ These hold whatever the board answers, and however early or late the steps come.
 - The visits are in order of arrival. Each says whether its cat was due at any of its sightings, and whether the lid was last sensed to be open, even partly, at any of them. It adds up the eating time of each sighting after its first.
 - Only a step changes the list, so giving a plan or setting the clock never loses or alters a visit.
 - A visit only leaves the list when it's the oldest and a new one needs its room, and then `dropped_visits()` counts it.
+
+**The bowl check**
+- Only `check_bowl()` starts one, and that does nothing while one is waiting or under way. A new driver has no check and no report.
+- It probes once at each setting, 13 in each round but a new driver's first, so it's finished in five rounds. That this takes under two seconds is only tested.
+- Each level in a report is what a probe gave just after tuning to its setting, during that one check. The best setting has the highest level, and is the lowest of any that tie.
+- The report only changes at the step that finishes a check, and has that step's time.
+- A batch never runs during a read or before the lid has been seen to, and leaves the antenna on the setting that tuning last found. Its levels don't count as movement.
+- All that's proved above holds during a check too. So a check never opens the lid, and takes away no read, nor any opening that the reads call for.
 
 **The rest**
 - The CRC is the remainder of a long division, and flipping bits of an identity flips the same bits of the payload for every identity.
@@ -117,8 +132,9 @@ These hold whatever the board answers, and however early or late the steps come.
 - That the decoder recovers the bits that a tag sent, from clean, jittered, weak, colliding and shortened signals, the layout of a frame, and that a read is long enough for two frames.
 - That it takes six wrong bits to turn one identity into another. The test tries every change of up to five bits to one identity, and the proof about the CRC carries that to the rest.
 - That the probes notice an animal, and that tuning copes with noise, the flat tails of a real resonance and a steel bowl.
-- That all this adds up: an allowed cat is fed, the lid shuts after her, and the visits say who really came. Generated households check that against where the cats and the lid really are, with two allowed cats, a thief, obstacles, prying, holds, a slipping clutch and restarts. Those cats may eat at any time.
+- That all this adds up: an allowed cat is fed, the lid shuts after her, and the visits say who really came. Generated households check that against where the cats and the lid really are, with two allowed cats, a thief, obstacles, prying, holds, bowl checks, a slipping clutch and restarts. Those cats may eat at any time.
 - That the rules on meals add up over many steps. Generated nights, with new plans, clock settings, stalls and restarts, check the lid, the visits and the time left against a plain model. They have one cat at a time, and no obstacles or holds.
+- That a bowl check is finished within two seconds, that an idle feeder stays idle after one, and that checks, even one after another, leave the times of the steps, the reads, the lid's moves and the visits just as they'd have been.
 - How far 200 ms takes the lid, and so how much a thief gains at each try.
 - That noise isn't taken for movement, so that an idle antenna is on for about 0.2% of the time, and for under 3% while a cat waits for her meal.
 
