@@ -75,7 +75,7 @@ A `Meal` comes every day. It's on from its `start` until just before its `end`, 
 ## How it works
 Four times a second, a 200 µs probe measures the antenna's voltage. If that has changed, the driver climbs through the 64 capacitor settings to the new peak, and then reads for 35 ms. A read holds two frames of the tag's signal, which tag.stet describes: a sync mark, a 32-bit identity and a 24-bit CRC. The decoder lays the two frames over each other, so that jitter and false pulses are outvoted, and takes about a microsecond on a desktop processor. The heap only holds the visits, the plans, and the cats that were lately at an open lid. Each step looks through all the meals, which takes about 6 µs for one every minute of the day.
 
-A bowl check goes in five batches of up to 13 probes, one in each round. A batch comes once the round's own work is done and the lid has been seen to, and ends by tuning back. So no read has to wait for it, and the next probe doesn't look like movement.
+A bowl check goes in five batches of up to 13 probes, one in each round. A batch comes once the round's own work is done and the lid has been seen to, and ends by tuning back. So while steps come on time, no read has to wait for it, and the next probe doesn't look like movement.
 
 ## What's proved
 These hold whatever the board answers, and however early or late the steps come. They're about the driver's calls to the board, so they stop at the ports in hardware.stet: that the board keeps to its times, and that its sensors tell the truth, is assumed. Times are by the `now` that each step is given, and allow for nothing in a step but its probes, so a step that's held up partway can cut its read short. Of the driver's calls, only `step` can reach the hardware.
