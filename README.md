@@ -78,17 +78,25 @@ Four times a second, a 200 µs probe measures the antenna's voltage. If that has
 A bowl check goes in five batches of up to 13 probes, one in each round. A batch comes once the round's own work is done and the lid has been seen to, and ends by tuning back. So while steps come on time, no read has to wait for it, and the next probe doesn't look like movement.
 
 ## What's proved
-These hold whatever the board answers, and however early or late the steps come. They're about the driver's calls to the board, so they stop at the ports in hardware.stet: that the board keeps to its times, and that its sensors tell the truth, is assumed. Times are by the `now` that each step is given, and allow for nothing in a step but its probes, so a step that's held up partway can cut its read short. Of the driver's calls, only `step` can reach the hardware.
+These hold whatever the board answers, and however early or late the steps come. They all have the same limits:
+- They're about what the driver tells the board. It's assumed that the board keeps to the times in hardware.stet, and that its sensors tell the truth.
+- Only `step` can reach the hardware. So if a step comes late, the motor runs until then, even against a cat.
+- Times are by the `now` that each step is given. A step that's held up partway can cut its read short.
+- They're about the cats that the reads find. A read finds one tag at most, so a cat can be at the bowl and be missed, as when a nearer tag drowns hers out. She then neither holds the lid open nor gets into the visits.
+
+The antenna works in *rounds*, up to four a second. A round may start one *read*, which a later step *collects*. A read is *valid* if it passes the tag's checksum (a CRC). It's a *sighting* of its cat if one of the eleven reads before it found her too, at most three seconds earlier.
 
 **The lid**
-- It starts opening only on a second valid read of the same identity within three seconds, for a cat who's due when that's collected, or to back away from something that it was closing on. The two reads are separate captures, each decoded from just the edges that the board gave, and a read is only valid if the bits that the decoder came up with pass the CRC. That those are the bits in the signal is only tested.
-- It starts closing only when the last twelve reads have all found no served cat, whatever has happened to the plans or the clock. That doesn't mean that she has gone, since another tag can drown hers out.
+- It starts opening only after *two reads of a due cat*, or to back away from something that it was closing on. Those are two separate valid reads of one identity within three seconds, and she's due when the second is collected.
+- Each read is decoded from just the edges that the board gave. That the decoder finds the bits that the tag sent is only tested.
+- It starts closing only when the last twelve reads have all found no served cat, whatever has happened to the plans or the clock.
 - A cat is served from a read that's collected while she's due, until twelve reads in a row have missed her. So is a cat with meals who's read before a new driver has sensed the lid shut. No other cat is.
-- A closing lid reverses in the same step that senses over 150 g against it short of shut, or finds that it's still not shut after two seconds, or has two reads of a due cat. That holds whether it was forced or not.
-- It's forced from when it's sensed ajar, having been sensed shut and left at rest by the step before, with no hold. That lasts until it's sensed at either end, has two reads of a due cat, or rests during a hold. If it's forced when it reverses, it stops at the first step that's 200 ms or more later, unless it has stopped already or has had those two reads. No step leaves a forced lid opening for longer.
+- A closing lid, forced or not, reverses in the same step that senses over 150 g against it before it's shut. It also reverses if it's still not shut after two seconds, or on two reads of a due cat.
+- A lid is forced if one step left it shut and at rest, with no hold, and the next finds it ajar. It stays forced until it's sensed shut or fully open, there are two reads of a due cat, or it rests during a hold.
+- A forced lid that reverses is stopped by the first step that's 200 ms or more later, unless two reads of a due cat come first.
 - An opening lid stops in the same step that senses over 150 g after its first 100 ms, or finds that it's still not open after two seconds. So no step leaves the motor running one way for over two seconds. `last_blocked()` gives the latest such resistance, in either direction.
 - Otherwise a moving lid goes on until it's sensed at the end, and stops there. While it moves, the driver asks for a step every 10 ms.
-- When the reads call for it, a resting lid does move, unless it's already there, met resistance in the last three seconds, or would be closing during a hold.
+- A resting lid does open on two reads of a due cat. It does close once twelve reads in a row have found no served cat, if the last is at most three seconds old and there's no hold. It does neither within three seconds of meeting resistance.
 - A hold begins at the step after `start_hold()`, and covers each step that's under two minutes after that one, unless `end_hold()` comes first. Nothing else starts or prolongs one, and a new driver has none. The lid doesn't start closing during a hold, and a hold never opens it.
 - A new driver's first step tells the motor what to do, whatever it was doing before.
 
@@ -96,7 +104,7 @@ These hold whatever the board answers, and however early or late the steps come.
 - A plan is accepted just when its times are within the day, its allowances are over zero, and none of its meals starts while another is on. So no two are ever on at once. The clock is accepted just when its time is within the day. A refusal changes nothing. That it gives the right reason is only tested.
 - A new driver starts from midnight, with any time for the allowed cats, no meals for the rest, and no counts. A plan or a time that's accepted takes effect at the next step, and otherwise the plans stay as they are and the clock keeps pace with `now`.
 - At each step, a cat's count goes back to zero if the clock has reached the start of one of her meals, by running or by being set forward by under twelve hours, or if none is on. Then, if one is on, a sighting of her adds its eating time. Nothing else changes a count, and it's never negative.
-- A sighting's eating time is the time since the cat's last one, if that's at most ten seconds and the lid was last sensed to be open at both, and is otherwise zero. Dropping a visit doesn't affect it.
+- A sighting's eating time is the time since the cat's last one, if that's at most ten seconds and both found the lid open, even partly. Otherwise it's zero. Dropping a visit doesn't affect it.
 - `time_left` gives no limit for any time, and otherwise what the count leaves of the allowance of the meal that's on, or nothing.
 
 **The antenna**
@@ -104,26 +112,27 @@ These hold whatever the board answers, and however early or late the steps come.
 - The antenna is used in rounds that start at least 250 ms apart, with at most 14 probes and one read in each. With the times in hardware.stet, that's at most 38 ms a round, or 15.2%. A bowl check adds at most 13 probes to a round, which makes it 41 ms, or 16.4%. No step has more than 14 probes.
 - A new driver leaves the antenna alone in its first round, so a read that an earlier one started has time to end.
 - `step` asks to be called when the next round or the end of a read is due, and then does that work.
-- Any later round reads if the lid was last sensed not to be shut, if a served cat is in the last twelve reads, or if the last read was 30 seconds ago (2 seconds, if a tag was heard in the last 10). It also reads if its probe is more than 5 away from the level that tuning last found, and so do the next seven rounds, and eight at start-up. No other round reads.
+- After a new driver's first round, the next eight read. So does any later round when the lid isn't shut, when a served cat is in the last twelve reads, or when the last read was 30 seconds ago (2 seconds, if a tag was heard in the last 10).
+- Any other round reads only after movement, which is when a round's first probe is more than 5 away from the level that tuning last reported. That round and the next seven read. That tuning reports the level that it measured is only tested.
 - If the level rises at every setting up to one peak and falls at every setting after it, and the probes have no noise, tuning ends exactly on that peak. A curve with a flat stretch isn't covered.
 
 **The visits**
-- A valid read is a sighting if one of the eleven reads before it found the same cat, at most three seconds earlier. Each sighting extends her latest visit, if she was seen in the last ten seconds, and otherwise starts one. Nothing else adds to the list.
-- The visits are in order of arrival. Each says whether its cat was due at any of its sightings, and whether the lid was last sensed to be open, even partly, at any of them. It adds up the eating time of each sighting after its first.
+- Each sighting extends its cat's latest visit, if she was seen in the last ten seconds, and otherwise starts one. Nothing else adds to the list.
+- The visits are in order of arrival. Each says whether its cat was due at any of its sightings, and whether any of them found the lid open, even partly. It adds up the eating time of each sighting after its first.
 - Only a step changes the list, so giving a plan or setting the clock never loses or alters a visit.
 - A visit only leaves the list when it's the oldest and a new one needs its room, and then `dropped_visits()` counts it.
 
 **The bowl check**
 - Only `check_bowl()` starts one, and that does nothing while one is waiting or under way. A new driver has no check and no report.
-- It probes once at each setting, 13 in each round but a new driver's first, so it's finished in five rounds. That this takes under two seconds is only tested.
+- It probes once at each setting, and is finished in five rounds, not counting a new driver's first. That this takes under two seconds is only tested.
 - Each level in a report is what a probe gave just after tuning to its setting, during that one check. The best setting has the highest level, and is the lowest of any that tie.
-- The report only changes at the step that finishes a check, and has that step's time.
-- A batch never runs during a read or before the lid has been seen to, and leaves the antenna on the setting that tuning last found. Its levels don't count as movement.
+- The driver's report only changes at the step that finishes a check, and has that step's time. That `bowl_report()` hands it over unchanged is only tested.
+- A batch of its probes never runs during a read, and comes after the step has seen to the lid. It leaves the antenna on the setting that tuning last found. Its levels don't count as movement.
 - All that's proved above holds during a check too. So a check never opens the lid, and takes away no read, nor any opening that the reads call for.
 
 **The rest**
-- The CRC is the remainder of a long division, and flipping bits of an identity flips the same bits of the payload for every identity.
-- No index or sum in the driver can panic, apart from the count of dropped visits at 2^56.
+- The CRC is the remainder of a long division, and it guards every identity equally well against wrong bits. How well is only tested.
+- No index or sum in the driver can panic, unless 2^56 visits have been dropped.
 
 ## What's checked at run time
 `step` panics if `now` goes backward, or if the board reports more edges than the buffer holds.
