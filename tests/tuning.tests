@@ -22,10 +22,13 @@ fn peaks(tops: [(Setting, Level)]) -> Levels {
   levels
 }
 
+type Noise = Int where 0 <= it <= 2
+
 // Miso takes a tenth off every level, and a read hears her if the level at its setting is 500 or
 // more. `reads` has the setting of each.
 type ShapedAntenna {
   levels: Levels,
+  noise: Noise = 0,
   is_miso_there: Bool = false,
   setting: Setting = 0,
   reads: List<Setting> = [],
@@ -47,7 +50,9 @@ ShapedAntenna is Antenna {
   fn probe(edit self) -> Level {
     if @is_reading { panic("the antenna was probed during a read") }
     @time_on += probe_time
-    @level()
+
+    // The converter has no readings beyond its ends.
+    (@level() + @rng.between(-@noise, @noise)).clamp(0, 1023)
   }
 
   fn start_read(edit self) {
@@ -63,11 +68,14 @@ ShapedAntenna is Antenna {
   }
 }
 
-// The board is only there for its lid and its clock.
+// The board is only there for its lid and its clock. From `checks_from` on, the owner asks for one
+// bowl check after another. While she `holds_lid_open`, every round reads.
 type Kitchen {
   antenna: ShapedAntenna,
   board: Board = Board.new(),
   driver: Feeder = Feeder.new([miso]),
+  checks_from: Duration? = none,
+  holds_lid_open: Bool = false,
 }
 
 fn Kitchen.new(levels: Levels) -> Kitchen { Kitchen { antenna: ShapedAntenna { levels } } }
@@ -76,6 +84,12 @@ fn Kitchen.new(levels: Levels) -> Kitchen { Kitchen { antenna: ShapedAntenna { l
 fn Kitchen.run_until(edit self, end: Duration) -> List<Setting> {
   while @board.now < end {
     now = @board.now
+    if @checks_from is some(start) and now >= start { @driver.check_bowl() }
+    if @holds_lid_open {
+      @driver.start_hold()
+      @board.lid.force_to(100)
+    }
+
     wake_time = with Antenna = edit @antenna, Motor = edit @board { @driver.step(now) }
     @board.wait_until(min(wake_time, end))
   }
@@ -121,4 +135,66 @@ test "if she never comes, the antenna is on for under 0.3% of that hour" {
   var kitchen = kitchen_with_second_peak()
   _ = kitchen.run_until(1h)
   expect kitchen.antenna.time_on < 1h * 3 / 1000
+}
+
+// Any levels at all, so long as the best are high enough to read on. There's a second peak that may
+// be as high as the first, or very nearly.
+data Shape { ground: Ground, top: Setting, top_level: Readable, second: Setting, drop: u8 }
+type Ground = flat(Level) | jagged(Levels) | hill(Setting)
+type Readable = Int where 600 <= it <= 1023
+
+fn Shape.levels(self) -> Levels {
+  var levels = match @ground {
+    :flat(level) => [level; 64]
+    :jagged(jagged) => jagged
+    :hill(top) => peaks([(top, 550)])
+  }
+
+  levels[@second] = @top_level - @drop
+  levels[@top] = @top_level
+  levels
+}
+
+type Millis = Int where 0 <= it <= 60_000
+
+test "a minute after any change of bowl, reads are on its best setting and Miso is noticed at once" (
+  earlier: Shape,
+  shape: Shape,
+  changes_ms: Millis,
+  comes_ms: Millis,
+  checks_ms: Millis?,
+  holds_lid_open: Bool,
+  noise: Noise,
+) {
+  (changes, levels) = (changes_ms * 1ms, shape.levels())
+  var kitchen = Kitchen {
+    antenna: ShapedAntenna { levels: earlier.levels(), noise },
+    checks_from: checks_ms.map(ms => changes + ms * 1ms),
+    holds_lid_open,
+  }
+
+  _ = kitchen.run_until(changes)
+  kitchen.antenna.levels = levels
+  _ = kitchen.run_until(changes + 1m)
+
+  // Noise can mislead a comparison by twice its size, and a setting may take two to be chosen.
+  comes = changes + 1m + comes_ms * 1ms
+  good_enough = (try levels.max()) - 4 * noise
+  expect kitchen.run_until(comes).all(setting => levels[setting] >= good_enough)
+
+  kitchen.antenna.is_miso_there = true
+  _ = kitchen.run_until(comes + 600ms)
+  expect kitchen.board.lid.position() != :shut and kitchen.driver.visits().size == 1
+  expect (kitchen.driver.bowl_report() is none) or checks_ms is not none
+}
+
+test "whatever the bowl, an idle antenna is on for under 0.3% of the time" (
+  shape: Shape,
+  noise: Noise,
+) {
+  var kitchen = Kitchen { antenna: ShapedAntenna { levels: shape.levels(), noise } }
+  _ = kitchen.run_until(1m)
+  before = kitchen.antenna.time_on
+  _ = kitchen.run_until(6m)
+  expect kitchen.antenna.time_on - before < 5m * 3 / 1000
 }
