@@ -10,9 +10,9 @@ None.
    or the clock.
 3. A closing lid reverses as soon as its motor meets resistance, whether it was forced or not.
 4. Tuning never runs during a read, even one that an earlier driver started.
-5. The antenna is off most of the time, whatever the cats do.
-6. A cat who's due gets her food, even from a metal bowl, and the lid shuts after she leaves,
-   once any hold is over.
+5. The antenna is off most of the time, whatever the cats do. Idle, it's on for under 0.3% of it.
+6. A cat who's due gets her food at whichever setting the bowl is best, and the lid shuts after she
+   leaves, once any hold is over.
 7. Every cat that is identified is in the list of visits, and no visit is dropped silently.
 8. While the lid is forced, no step leaves the motor opening it once 200 ms have passed since it
    reversed.
@@ -88,6 +88,14 @@ None.
   It leaves the antenna alone for 250 ms, and needs twelve reads of its own before it closes the lid.
 - A lid that's pried open is closed by the usual rule, and reads from before that count.
 
+### Tuning
+- Whatever the shape of the levels, once they've been steady for a minute, every read runs on a
+  setting with the highest level, as nearly as noise allows. The probes then notice a cat as quickly
+  as with any other bowl. That needs steps that keep the rounds under 900 ms apart.
+- The owner needn't ask for that, and it never changes the bowl report.
+- Finding a setting that's more than 5 above the one in use causes one read at once. A smaller gain
+  waits for the next read.
+
 ### Reads and visits
 - Even if no probe notices anything, there's a read every 30 seconds, or every 2 seconds if a tag
   was heard in the last 10.
@@ -108,5 +116,5 @@ None.
 - The report is of the latest finished check, and there's none before that. Its best setting has the
   highest level, and is the lowest of any that tie.
 - A check's finishing time is that of the step which made its last probe, since start-up.
-- A check isn't taken for movement, and doesn't retune the antenna to its best setting.
+- A check isn't taken for movement. Once it's finished, its levels help the tuning.
 - A new driver has no report, and no check waiting or under way.

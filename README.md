@@ -57,9 +57,9 @@ A `Meal` comes every day. It's on from its `start` until just before its `end`, 
     18:15:01 to 18:20:00  Miso    0ca7f00d  fed for 299 s
     18:20:02 to 18:20:07  Bandit  0ca7f00c  found the lid open for 5 s
     The lid last met resistance at 18:20:04.
-    At 11:59:01, the plastic bowl's best was level 899 at setting 20.
-    At 12:00:01, the steel bowl's best was level 702 at setting 43.
-    The antenna was on for 0.45% of the day.
+    At 11:59:01, the plastic bowl's best was level 900 at setting 20.
+    At 12:00:01, the steel bowl's best was level 701 at setting 43.
+    The antenna was on for 0.49% of the day.
 
 ## What an owner should know
 - **A cat who never steps away can eat past her allowance,** and past the end of her meal, for as long as she likes. The lid never starts closing on a cat who's served, so the allowance only keeps her from coming back. Her visit shows how long she ate.
@@ -75,7 +75,9 @@ A `Meal` comes every day. It's on from its `start` until just before its `end`, 
 ## How it works
 Four times a second, a 200 µs probe measures the antenna's voltage. If that has changed, the driver climbs through the 64 capacitor settings to the new peak, and then reads for 35 ms. A read holds two frames of the tag's signal, which tag.stet describes: a sync mark, a 32-bit identity and a 24-bit CRC. The decoder lays the two frames over each other, so that jitter and false pulses are outvoted, and takes about a microsecond on a desktop processor. The heap only holds the visits, the plans, and the cats that were lately at an open lid. Each step looks through all the meals, which takes about 6 µs for one every minute of the day.
 
-A bowl check goes in five batches of up to 13 probes, one in each round. A batch comes once the round's own work is done and the lid has been seen to, and ends by tuning back. So while steps come on time, no read has to wait for it, and the next probe doesn't look like movement.
+A climb can miss a narrow peak, or stay on the lower of two. So every other round adds one probe for a *survey*, which goes through all the settings in 32 seconds and keeps the latest level of each. A climb starts from the survey's best setting, if a fresh probe shows that it's higher than the one in use. So within a minute, the antenna is tuned to the best setting of any bowl.
+
+A bowl check goes in five batches of up to 13 probes, one in each round. A batch comes once the round's own work is done and the lid has been seen to, and ends by tuning back. So while steps come on time, no read has to wait for it, and the next probe doesn't look like movement. The survey waits while a check is under way, and then takes over its levels.
 
 ## What's proved
 These hold whatever the board answers, and however early or late the steps come. They all have the same limits:
@@ -113,8 +115,10 @@ The antenna works in *rounds*, up to four a second. A round may start one *read*
 - A new driver leaves the antenna alone in its first round, so a read that an earlier one started has time to end.
 - `step` asks to be called when the next round or the end of a read is due, and then does that work.
 - After a new driver's first round, the next eight read. So does any later round when the lid isn't shut, when a served cat is in the last twelve reads, or when the last read was 30 seconds ago (2 seconds, if a tag was heard in the last 10).
-- Any other round reads only after movement, which is when a round's first probe is more than 5 away from the level that tuning last reported. That round and the next seven read. That tuning reports the level that it measured is only tested.
-- If the level rises at every setting up to one peak and falls at every setting after it, and the probes have no noise, tuning ends exactly on that peak. A curve with a flat stretch isn't covered.
+- Any other round reads only after movement, or for a find. *Movement* is when a round's first probe is more than 5 away from the level that tuning last reported, and that round and the next seven read. A *find* is when the survey takes in a level that's more than 5 above that probe's, and that round reads. A round that doesn't read has at most two probes of its own.
+- In each round but the first, the survey takes the levels of a bowl check that has finished since it last took any. Otherwise it probes the next setting in turn, if that was at least 400 ms ago and no check is waiting or under way. Nothing else changes its levels.
+- If the probes have no noise, tuning never gives up a setting for a lower one. If the survey is up to date too, a read runs on a setting with the highest level, whatever the shape of the levels, unless its round has a find. That this comes about within a minute is only tested.
+- If the level rises at every setting up to one peak and falls at every setting after it, and the probes have no noise, every read runs exactly on that peak, whatever the survey holds.
 
 **The visits**
 - Each sighting extends its cat's latest visit, if she was seen in the last ten seconds, and otherwise starts one. Nothing else adds to the list.
@@ -141,10 +145,11 @@ The antenna works in *rounds*, up to four a second. A round may start one *read*
 - That the decoder recovers the bits that a tag sent, from clean, jittered, weak, colliding and shortened signals, the layout of a frame, and that a read is long enough for two frames.
 - That it takes six wrong bits to turn one identity into another. The test tries every change of up to five bits to one identity, and the proof about the CRC carries that to the rest.
 - That the probes notice an animal, and that tuning copes with noise, the flat tails of a real resonance and a steel bowl.
+- That a minute after any change of bowl, each read is on a highest setting and a cat is noticed at once. Generated shapes check that, with bowl checks, an open lid and noise of up to ±2, which may cost up to 8 levels.
 - That all this adds up: an allowed cat is fed, the lid shuts after her, and the visits say who really came. Generated households check that against where the cats and the lid really are, with two allowed cats, a thief, obstacles, prying, holds, bowl checks, a slipping clutch and restarts. Those cats may eat at any time.
 - That the rules on meals add up over many steps. Generated nights, with new plans, clock settings, stalls and restarts, check the lid, the visits and the time left against a plain model. They have one cat at a time, and no obstacles or holds.
 - That a bowl check is finished within two seconds, that an idle feeder stays idle after one, and that checks, even one after another, leave the times of the steps, the reads, the lid's moves and the visits just as they'd have been.
 - How far 200 ms takes the lid, and so how much a thief gains at each try.
-- That noise isn't taken for movement, so that an idle antenna is on for about 0.2% of the time, and for under 3% while a cat waits for her meal.
+- That noise isn't taken for movement, so that an idle antenna is on for about 0.25% of the time, and for under 3% while a cat waits for her meal.
 
-All of this ran on the simulator, and none on real hardware.
+All of this ran on the simulator or on made-up antennas, and none on real hardware.

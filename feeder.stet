@@ -173,6 +173,7 @@ pub fn Feeder.step(edit self, now: Duration) -> Duration uses hardware.Antenna, 
   claim never uses Antenna except [Reader.step, BowlCheck.step]
   claim Reader.step.calls.size == 1
   claim before Reader.step(given, time) { identical(given, old @reader) and time == now }
+  claim before Reader.step(_, _, _, check) { identical(check, old @bowl_check) }
   claim every Reader.step(stepped) returned _ { identical(stepped, @reader) }
 
   claim never uses Motor except [Lid.step]
@@ -291,7 +292,7 @@ pub fn Feeder.step(edit self, now: Duration) -> Duration uses hardware.Antenna, 
   must_read = @lid.position != :shut or @presence.hears_served_cat()
   had_antenna_work = @reader.has_work(now)
   var demand: Demand = :stay
-  if @reader.step(now, must_read) is some(read) {
+  if @reader.step(now, must_read, @bowl_check) is some(read) {
     // A read that's collected too late to move the lid still shows who was there when it ran.
     if @presence.confirmed_cat(read, read.at) is some(cat) {
       is_lid_open = @lid.position != :shut

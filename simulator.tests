@@ -18,7 +18,9 @@ fn Board.count_reads(edit self) -> Int {
 
 fn Board.retune(edit self) {
   start = @setting
-  _ = with Antenna = edit self { tuner.retune(start) }
+  _ = with Antenna = edit self {
+    tuner.retune(tuner.Peak { setting: start, level: tuner.measure(start) }, start)
+  }
 }
 
 test "a steel bowl silences the tag until the antenna is retuned" {

@@ -7,8 +7,8 @@ must only panic explicitly
 import ../hardware { Antenna, Level, Setting }
 import ./tuner
 
-// With a round's own first probe, a batch takes no longer than a step that tunes.
-const batch_size = tuner.max_probes
+// With a round's own first probe, a batch takes no longer than a step that surveys and tunes.
+const batch_size = 1 + tuner.max_probes
 
 // `levels` has the level at each setting, and `finished` is a time since start-up.
 pub data BowlReport { levels: [Level; 64], best_setting: Setting, finished: Duration }
@@ -76,15 +76,6 @@ pub fn BowlCheck.step(edit self, now: Duration, home: Setting) {
 
   @next = Setting.of(stop)
   if @next is none {
-    @report = BowlReport { levels: @levels, best_setting: best_of(@levels), finished: now }
+    @report = BowlReport { levels: @levels, best_setting: tuner.best_of(@levels), finished: now }
   }
-}
-
-fn best_of(levels: [Level; 64]) -> Setting {
-  var best: Setting = 0
-  for setting in 1..64 {
-    if levels[setting] > levels[best] { best = setting }
-  }
-
-  best
 }

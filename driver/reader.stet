@@ -1,19 +1,22 @@
 // Decides when the antenna is on. Only a bowl check uses it otherwise, once a round's work is done.
 //
-// The work goes in rounds. Each begins with a brief probe, and while nothing moves, that's all.
-// If there's a reason to read, the round goes on to retune, and only then starts one read.
+// The work goes in rounds. Each begins with a brief probe, and may add one for the survey. While
+// nothing moves, that's all. If there's a reason to read, the round goes on to retune, and only
+// then starts one read.
 
 must only panic explicitly
 
 import ../hardware { Antenna, Level, Setting, max_edges, probe_time, read_time }
 import ../tag { Identity }
+import ./bowl_check { BowlCheck }
 import ./decoder
-import ./tuner
+import ./survey { Survey }
+import ./tuner { Peak, is_one_hill, was_measured_on }
 
 pub const round_time = 250ms
 
 // The probes come before the read, and the caller's clock doesn't show the time that they took.
-const time_to_finish: Duration = (1 + tuner.max_probes) * probe_time + read_time
+const time_to_finish: Duration = (2 + tuner.max_probes) * probe_time + read_time
 
 // A probe that differs from the baseline by more than this isn't just noise.
 const probe_noise = 5
@@ -39,6 +42,7 @@ pub type Reader {
   baseline: Level = 0,
   reads_owed: Size = 0,
   last_heard: Duration? = none,
+  survey: Survey = Survey.new(),
 }
 
 pub fn Reader.new() -> Reader {
@@ -59,7 +63,7 @@ pub fn Reader.has_work(self, now: Duration) -> Bool { not @is_first_round and no
 
 // Does whatever is due, and returns the read that it finished, if any. With `must_read`, a round
 // reads even if nothing has moved.
-pub fn Reader.step(edit self, now: Duration, must_read: Bool) -> Read? {
+pub fn Reader.step(edit self, now: Duration, must_read: Bool, check: BowlCheck) -> Read? {
   // Tuning never runs during a read, and nor does a probe or a second read.
   claim before Antenna.tune(_) { not old @is_reading and Antenna.start_read never called }
   claim before Antenna.probe() { not old @is_reading and Antenna.start_read never called }
@@ -83,13 +87,14 @@ pub fn Reader.step(edit self, now: Duration, must_read: Bool) -> Read? {
   claim @is_first_round == (old @is_first_round and (old @is_reading or now < old @next_round))
 
   // Any other round that's due probes. It goes on to read if it's asked to, if something has moved
-  // in this round or lately, or if a check is due.
+  // in this round or lately, if the survey has found a better setting, or if a check is due.
   claim Antenna.probe called
     == (not old @is_first_round and not old @is_reading and now >= old @next_round)
   claim Antenna.probe never called
     or Antenna.start_read called
     or (not must_read
-      and every Antenna.probe() returned level { (level - old @baseline).abs() <= 5 }
+      and not has_moved_from(old @baseline)
+      and not has_found_better()
       and old @reads_owed == 0
       and not (old self).has_waited_to_check(now))
 
@@ -97,13 +102,13 @@ pub fn Reader.step(edit self, now: Duration, must_read: Bool) -> Read? {
   // level that the last tuning found, so the antenna goes back to rest and a cat can't creep up.
   claim Antenna.start_read never called
     or must_read
-    or Reader.senses_movement returned true
+    or has_moved_from(old @baseline)
+    or has_found_better()
     or old @reads_owed > 0
     or (old self).has_waited_to_check(now)
 
-  claim before Reader.senses_movement(given) { given.baseline == old @baseline }
   claim @reads_owed
-    == if Reader.senses_movement returned true {
+    == if has_moved_from(old @baseline) {
       7
     } else {
       max(old @reads_owed - Antenna.start_read.calls.size, 0)
@@ -112,10 +117,38 @@ pub fn Reader.step(edit self, now: Duration, must_read: Bool) -> Read? {
   claim Antenna.start_read called or @baseline == old @baseline
   claim every tuner.retune(_) returned peak { @baseline == peak.level }
 
-  // A round that doesn't read has just its one probe, on the setting that the last tuning found.
+  // Each round begins with a probe on the setting that the last tuning found, and then gives the
+  // survey its turn. Nothing else changes the survey.
+  claim before Reader.probe_home(given) {
+    given.setting == old @setting and Antenna.probe never called
+  }
+
+  claim Reader.probe_home called == Antenna.probe called
+  claim Survey.step.calls.size == Reader.probe_home.calls.size
+  claim before Survey.step(given, time, given_check) {
+    identical(given, old @survey) and time == now and identical(given_check, check)
+  }
+
+  claim every Survey.step(stepped) returned _ { identical(stepped, @survey) }
+  claim Survey.step called or identical(@survey, old @survey)
+
+  // A round that doesn't read has at most those two probes, or just the first during a bowl check,
+  // and leaves the antenna on that setting.
   claim Antenna.start_read called
-    or (Antenna.probe.calls.size <= 1 and Antenna.tune never called and @setting == old @setting)
+    or (Antenna.probe.calls.size <= if check.next is none { 2 } else { 1 }
+      and @setting == old @setting)
+  claim Antenna.tune never called or (last Antenna.tune(setting) returned _ and setting == @setting)
   claim every tuner.retune(_) returned peak { @setting == peak.setting }
+
+  // With no noise, a read never gives up a setting for a lower one. It's on a highest one if the
+  // survey is up to date, unless it's following up a find.
+  claim every curve: [Level; 64], other: Setting {
+    if @is_reading and not old @is_reading and was_measured_on(curve) {
+      curve[@setting] >= curve[old @setting]
+        and (curve[@setting] >= curve[other] or @survey.levels != curve or has_found_better())
+        and (@setting == other or not is_one_hill(curve, other))
+    }
+  }
 
   // A read runs on the setting that tuning has just found, and is collected once it's had its time.
   claim before Antenna.start_read() {
@@ -141,11 +174,11 @@ pub fn Reader.step(edit self, now: Duration, must_read: Bool) -> Read? {
 
   if now < @wake_time() { return none }
   if @is_reading { return @finish_read() }
-  @run_round(now, must_read)
+  @run_round(now, must_read, check)
   none
 }
 
-fn Reader.run_round(edit self, now: Duration, must_read: Bool) {
+fn Reader.run_round(edit self, now: Duration, must_read: Bool, check: BowlCheck) {
   @next_round = now + round_time
 
   // The driver that this one replaces may have only just started a read.
@@ -154,10 +187,16 @@ fn Reader.run_round(edit self, now: Duration, must_read: Bool) {
     return
   }
 
-  if @senses_movement() { @reads_owed = reads_after_movement }
-  if not (must_read or @reads_owed > 0 or @is_check_due(now)) { return }
+  home = @probe_home()
+  if (home.level - @baseline).abs() > probe_noise { @reads_owed = reads_after_movement }
 
-  peak = tuner.retune(@setting)
+  // A better setting is worth a read at once, since a cat may have come unnoticed on this one.
+  found = @survey.step(now, check, home: @setting)
+  better = if found is some(new) and new.level - home.level > probe_noise { found } else { none }
+  if not (must_read or @reads_owed > 0 or better is not none or @is_check_due(now)) { return }
+
+  // The survey's best may date from another bowl, so it mustn't hide what has just been found.
+  peak = tuner.retune(home, rival: (better else @survey.best()).setting)
   (@setting, @baseline) = (peak.setting, peak.level)
   if @reads_owed > 0 { @reads_owed -= 1 }
   @last_read = now
@@ -165,10 +204,12 @@ fn Reader.run_round(edit self, now: Duration, must_read: Bool) {
   Antenna.start_read()
 }
 
-fn Reader.senses_movement(self) -> Bool {
-  claim last Antenna.probe returned level and result == ((level - @baseline).abs() > 5)
+// It tunes first, since an earlier driver may have left the antenna on another setting.
+fn Reader.probe_home(self) -> Peak {
+  claim result.setting == @setting
+  claim last tuner.measure(tuned) returned level and tuned == @setting and level == result.level
 
-  (Antenna.probe() - @baseline).abs() > probe_noise
+  Peak { setting: @setting, level: tuner.measure(@setting) }
 }
 
 fn Reader.is_check_due(self, now: Duration) -> Bool {
@@ -188,6 +229,19 @@ fn Reader.finish_read(edit self) -> Read {
 // When the running read has had its time, even after 14 probes, or else when the next round begins.
 pub spec fn Reader.due_time(self) -> Duration {
   if @is_reading { @last_read + (14 * probe_time + read_time) } else { @next_round }
+}
+
+// Whether the round's first probe was more than 5 away from this level.
+spec fn has_moved_from(baseline: Level) -> Bool {
+  last Reader.probe_home returned home and (home.level - baseline).abs() > 5
+}
+
+// Whether the survey has just taken in a level that's more than 5 above that probe's.
+spec fn has_found_better() -> Bool {
+  last Reader.probe_home returned home
+    and last Survey.step returned found
+    and found is some(peak)
+    and peak.level - home.level > 5
 }
 
 // Whether the last read was 30 seconds ago, or 2 seconds if a tag was heard in the last 10.

@@ -11,7 +11,7 @@ fn Bench.run(edit self, span: Duration, must_read: Bool = false) -> List<Read> {
   while @reader.wake_time() < end {
     @board.wait_until(@reader.wake_time())
     now = @board.now
-    finished = with Antenna = edit @board { @reader.step(now, must_read) }
+    finished = with Antenna = edit @board { @reader.step(now, must_read, BowlCheck.new()) }
     if finished is some(read) { reads.push(read) }
   }
 
@@ -31,11 +31,11 @@ test "start-up is followed by an empty round, eight reads, and then one every th
     == [0.25s, 0.5s, 0.75s, 1s, 1.25s, 1.5s, 1.75s, 2s, 32s, 62s]
 }
 
-test "an empty room costs a probe each round, and two reads a minute" {
+test "an empty room costs three probes in two rounds, and two reads a minute" {
   var bench = settled_bench()
   before = bench.board.antenna_time
   expect bench.run(10m).size == 20
-  expect bench.board.antenna_time - before < 10m / 450
+  expect bench.board.antenna_time - before < 10m / 400
 }
 
 test "a cat that walks up is read in the next round" {
@@ -69,6 +69,12 @@ test "a steel bowl is tuned out, and then the antenna rests again" {
   expect bench.board.setting == steel_bowl.best_setting
 }
 
+test "a new driver's first read is in tune, wherever the last one left the antenna" {
+  var bench = settled_bench()
+  (bench.reader, bench.board.cats) = (Reader.new(), [Cat { tag: miso }])
+  expect bench.run(2 * round_time).map(read => read.cat) == [some(miso)]
+}
+
 test "a cat that sleeps by the feeder is only checked on every two seconds" {
   var bench = settled_bench()
   bench.board.cats = [Cat { tag: miso }]
@@ -98,7 +104,7 @@ test "steps may come early or late" (steps: List<(u8, Bool)>) {
   for (pause_ms, must_read) in steps {
     board.wait_until(board.now + Duration.from_ms(pause_ms))
     now = board.now
-    _ = with Antenna = edit board { reader.step(now, must_read) }
+    _ = with Antenna = edit board { reader.step(now, must_read, BowlCheck.new()) }
     expect board.antenna_time * 5 <= now + round_time
   }
 }

@@ -4,28 +4,45 @@ must only panic explicitly
 
 import ../hardware { Antenna, Level, Setting }
 
-pub const max_probes = 13
+pub const max_probes = 12
 
 pub data Peak { setting: Setting, level: Level }
 
-// Climbs from `start`. It looks one stride to each side, moves to the highest of the three places,
-// and halves the stride. So it takes a bounded time, however noisy the probes are. Long strides
-// come first, because far from the top, a short step changes less than noise does.
-pub fn retune(start: Setting) -> Peak {
+// Climbs from `home`, which has just been measured, or from `rival` if that's higher. It looks one
+// stride to each side, moves to the highest of the three places, and halves the stride. So it takes
+// a bounded time, however noisy the probes are. Long strides come first, because far from the top,
+// a short step changes less than noise does.
+pub fn retune(home: Peak, rival: Setting) -> Peak {
   claim last Antenna.tune(setting) returned _ and setting == result.setting
   claim Antenna.probe.calls.size <= max_probes
 
-  // If there's no noise, the climb ends on the very top, wherever it starts.
-  claim every curve: [Level; 64], top: Setting {
-    if is_one_hill(curve, top) and was_measured_on(curve) { result.setting == top }
+  // If there's no noise, the climb ends no lower than either start, whatever the curve's shape.
+  claim every curve: [Level; 64] {
+    if home.is_on(curve) and was_measured_on(curve) {
+      result.is_on(curve) and result.level >= max(home.level, curve[rival])
+    }
   }
 
-  var best = Peak { setting: start, level: measure(start) }
+  // On one hill, it ends on the very top, wherever it starts.
+  claim every curve: [Level; 64], top: Setting {
+    if is_one_hill(curve, top) and home.is_on(curve) and was_measured_on(curve) {
+      result.setting == top
+    }
+  }
+
+  var best = higher(home, rival)
   for power in reverse 0..6 {
-    invariant Antenna.probe.calls.size <= max_probes - 2 * power
+    // The longest stride only has room on one side.
+    invariant Antenna.probe.calls.size <= if power == 6 { 1 } else { max_probes - 2 * power }
+    invariant every curve: [Level; 64] {
+      if home.is_on(curve) and was_measured_on(curve) {
+        best.is_on(curve) and best.level >= max(home.level, curve[rival])
+      }
+    }
+
     invariant every curve: [Level; 64], top: Setting {
-      if is_one_hill(curve, top) and was_measured_on(curve) {
-        best.level == curve[best.setting] and (best.setting - top).abs() < 1 << power
+      if is_one_hill(curve, top) and home.is_on(curve) and was_measured_on(curve) {
+        (best.setting - top).abs() < 1 << power
       }
     }
 
@@ -52,13 +69,25 @@ pub fn measure(setting: Setting) -> Level {
   Antenna.probe()
 }
 
+// The setting with the highest level, or the lowest of any that tie.
+pub fn best_of(levels: [Level; 64]) -> Setting {
+  var best: Setting = 0
+  for setting in 1..64 {
+    if levels[setting] > levels[best] { best = setting }
+  }
+
+  best
+}
+
 // Whether the levels rise all the way to `top`, and fall all the way after it.
-spec fn is_one_hill(curve: [Level; 64], top: Setting) -> Bool {
+pub spec fn is_one_hill(curve: [Level; 64], top: Setting) -> Bool {
   every a: Setting, b: Setting {
     if a < b <= top or top <= b < a { curve[a] < curve[b] }
   }
 }
 
-spec fn was_measured_on(curve: [Level; 64]) -> Bool {
+spec fn Peak.is_on(self, curve: [Level; 64]) -> Bool { @level == curve[@setting] }
+
+pub spec fn was_measured_on(curve: [Level; 64]) -> Bool {
   every measure(setting) returned level { level == curve[setting] }
 }

@@ -20,22 +20,30 @@ fn resonance(top: Setting) -> [Level; 64] {
   curve
 }
 
+fn retune_from(start: Setting, rival: Setting) -> Peak {
+  retune(Peak { setting: start, level: measure(start) }, rival)
+}
+
 test "from any start, a noisy climb leaves the antenna on the top" {
   top = each(0..64)
   var antenna = FakeAntenna { curve: resonance(top), noise: 4, rng: random.new(top) }
   for start in 0..64 {
-    peak = with Antenna = edit antenna { retune(start) }
+    peak = with Antenna = edit antenna { retune_from(start, rival: start) }
     expect peak.setting == top and antenna.setting == top
   }
 }
 
-test "a flat curve leaves the setting alone" (start: Setting, level: Level) {
+test "a flat curve leaves the setting alone" (start: Setting, rival: Setting, level: Level) {
   with Antenna = (FakeAntenna { curve: [level; 64], rng: random.new(0) }) {
-    expect retune(start) == Peak { setting: start, level }
+    expect retune_from(start, rival) == Peak { setting: start, level }
   }
 }
 
-test "a climb never ends lower than it began" (curve: [Level; 64], start: Setting) {
-  peak = with Antenna = (FakeAntenna { curve, rng: random.new(0) }) { retune(start) }
-  expect peak.level == curve[peak.setting] and peak.level >= curve[start]
+test "a climb never ends lower than either start" (
+  curve: [Level; 64],
+  start: Setting,
+  rival: Setting,
+) {
+  peak = with Antenna = (FakeAntenna { curve, rng: random.new(0) }) { retune_from(start, rival) }
+  expect peak.level == curve[peak.setting] and peak.level >= max(curve[start], curve[rival])
 }

@@ -46,7 +46,7 @@ test "a check finds the plastic bowl's peak, and an idle feeder stays idle" {
 
   kitchen.run_until(30s)
   expect not kitchen.has_lid_moved and kitchen.driver.visits().is_empty()
-  expect kitchen.board.antenna_time - antenna_time < 35ms
+  expect kitchen.board.antenna_time - antenna_time < 37ms
 }
 
 test "the report stays as it was until a check of the steel bowl has finished" {

@@ -69,13 +69,15 @@ ShapedAntenna is Antenna {
 }
 
 // The board is only there for its lid and its clock. From `checks_from` on, the owner asks for one
-// bowl check after another. While she `holds_lid_open`, every round reads.
+// bowl check after another. While she `holds_lid_open`, every round reads. Each step comes
+// `lateness` after the time that the driver asked for.
 type Kitchen {
   antenna: ShapedAntenna,
   board: Board = Board.new(),
   driver: Feeder = Feeder.new([miso]),
   checks_from: Duration? = none,
   holds_lid_open: Bool = false,
+  lateness: Duration = 0s,
 }
 
 fn Kitchen.new(levels: Levels) -> Kitchen { Kitchen { antenna: ShapedAntenna { levels } } }
@@ -91,7 +93,7 @@ fn Kitchen.run_until(edit self, end: Duration) -> List<Setting> {
     }
 
     wake_time = with Antenna = edit @antenna, Motor = edit @board { @driver.step(now) }
-    @board.wait_until(min(wake_time, end))
+    @board.wait_until(min(wake_time + @lateness, end))
   }
 
   replace(edit @antenna.reads, [])
@@ -135,6 +137,39 @@ test "if she never comes, the antenna is on for under 0.3% of that hour" {
   var kitchen = kitchen_with_second_peak()
   _ = kitchen.run_until(1h)
   expect kitchen.antenna.time_on < 1h * 3 / 1000
+}
+
+test "late steps still find the peak in a minute, so long as rounds are under 900 ms apart" {
+  var kitchen = Kitchen.new(peaks([(20, 800)]))
+  kitchen.lateness = each(100ms, 149ms, 249ms, 400ms, 600ms)
+  changes = each(10s, 20s, 30s, 40s)
+  _ = kitchen.run_until(changes)
+  kitchen.antenna.levels = peaks([(20, 400), (43, 800)])
+  _ = kitchen.run_until(changes + 1m)
+  expect kitchen.antenna.setting == 43
+}
+
+test "a cat who came unnoticed is let in as soon as the peak is found" {
+  var levels: Levels = [0; 64]
+  levels[50] = 800
+  var kitchen = Kitchen.new(levels)
+  _ = kitchen.run_until(5s)
+  kitchen.antenna.is_miso_there = true
+
+  // The survey gets there at 25.5 s, and a check sooner. No other read is due until 32 s.
+  (checks_from, fed_by) = each<(Duration?, Duration)>((none, 26s), (10s, 12s))
+  kitchen.checks_from = checks_from
+  expect kitchen.run_until(fed_by).all(setting => setting == 50)
+  expect kitchen.board.lid.position() != :shut
+}
+
+test "the levels of an earlier bowl don't hide a lower peak of this one" {
+  var kitchen = Kitchen.new(peaks([(60, 1000)]))
+  _ = kitchen.run_until(64s)
+  kitchen.antenna.levels = [100; 64]
+  kitchen.antenna.levels[9] = 600
+  _ = kitchen.run_until(70s)
+  expect kitchen.antenna.setting == 9
 }
 
 // Any levels at all, so long as the best are high enough to read on. There's a second peak that may
