@@ -27,6 +27,8 @@ fn breakfasts(first_allowance: Duration = 60s) -> Plan {
   :meals([meal("07:00", "07:10", first_allowance), meal("07:20", "07:30")])
 }
 
+fn one_breakfast() -> Plan { :meals([meal("07:00", "08:00", 180s)]) }
+
 // `clock` is the time of day, which these tests keep for themselves.
 type Kitchen {
   driver: Feeder = Feeder.new([tofu]),
@@ -262,4 +264,37 @@ test "a visit that's dropped while she eats doesn't win her more time" {
   kitchen.expect_open_until("07:00:20", miso)
   expect kitchen.driver.dropped_visits() == 2 and 7s <= kitchen.visit(0).eating_time <= 8s
   expect kitchen.driver.time_left(miso) is :time(left) and 40s <= left <= 42s
+}
+
+// It's 07:00:10, and something on top of the lid lets it open by only 2%.
+fn kitchen_with_weight() -> Kitchen {
+  var kitchen = Kitchen.new("07:00", one_breakfast())
+  kitchen.board.lid.on_top = Obstacle { percent_open: 2 }
+  kitchen.expect_shut_until("07:00:10")
+  kitchen
+}
+
+test "a jammed lid doesn't use up her meal, and her visit doesn't say that she ate" {
+  var kitchen = kitchen_with_weight()
+  expect kitchen.watch("07:04:10", miso) == (0, 2)
+  kitchen.until("07:04:20")
+  expect kitchen.allowed() == [true] and kitchen.visit(0).found_lid_open
+  expect kitchen.visit(0).eating_time == 0s and kitchen.driver.time_left(miso) == :time(180s)
+
+  kitchen.until("07:04:40")
+  kitchen.board.lid.on_top = none
+  expect kitchen.lets_in(miso, "07:05:10", "07:05:12")
+  kitchen.expect_open_until("07:06:10", miso)
+  kitchen.until("07:06:20")
+  expect 58s <= kitchen.visit(1).eating_time <= 60s
+}
+
+test "her eating time starts once a jammed lid has opened fully" {
+  var kitchen = kitchen_with_weight()
+  kitchen.until("07:01:40", miso)
+  kitchen.board.lid.on_top = none
+  kitchen.until("07:01:45", miso)
+  kitchen.expect_open_until("07:02:40", miso)
+  kitchen.until("07:02:50")
+  expect kitchen.allowed() == [true] and 54s <= kitchen.visit(0).eating_time <= 60s
 }
