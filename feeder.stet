@@ -263,6 +263,18 @@ pub fn Feeder.step(edit self, now: Duration) -> Duration uses hardware.Antenna, 
     @schedule.follows(old @schedule, now - old @last_step, none, 0s)
   }
 
+  // A jammed lid costs no cat any of her allowance, and no visit says that she ate at it.
+  claim if old @lid.is_jammed { @schedule.follows(old @schedule, now - old @last_step, none, 0s) }
+  claim if old @lid.is_jammed {
+    every visit in @visits() {
+      visit.eating_time == 0s or any earlier in (old self).visits() {
+        earlier.cat == visit.cat
+          and earlier.arrived == visit.arrived
+          and earlier.eating_time == visit.eating_time
+      }
+    }
+  }
+
   // The owner can see each cat that the lid was asked to open for, and when it last met resistance.
   claim Lid.step(demand: :open) never called
     or any visit in @visits() { visit.is_allowed and now - visit.last_seen <= 3s }

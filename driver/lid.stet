@@ -41,6 +41,9 @@ pub type Lid {
   // The lid was forced when it reversed, so it will stop early, even if it's knocked shut
   // meanwhile.
   pub readonly is_letting_go: Bool = false,
+
+  // It met resistance while opening, and hasn't been sensed fully open or shut since.
+  pub readonly is_jammed: Bool = false,
 }
   claim if @is_first_step {
     @motion == :stopped and not @was_left_shut and not @is_forced
@@ -53,7 +56,7 @@ pub type Lid {
 
 pub fn Lid.new() -> Lid {
   claim result.motion == :stopped and result.last_blocked is none and result.is_first_step
-  claim not result.has_been_shut
+  claim not result.has_been_shut and not result.is_jammed
 
   Lid {}
 }
@@ -92,6 +95,10 @@ pub fn Lid.step(edit self, now: Duration, demand: Demand, is_held: Bool) {
   } else {
     @last_blocked == old @last_blocked
   }
+
+  // It's jammed from when it meets resistance while opening, until it's sensed at either end.
+  claim @is_jammed
+    == (@position == :ajar and (old @is_jammed or (old self).is_opening_on_something(now)))
 
   // It's forced from when it leaves shut by itself, until it's at an end or a cat calls for it.
   // A lid that rests during a hold isn't forced, and nor is one that's lifted from that rest.
@@ -144,6 +151,7 @@ pub fn Lid.step(edit self, now: Duration, demand: Demand, is_held: Bool) {
   if @position == :shut { @has_been_shut = true }
   is_blocked = @meets_resistance(feedback, now)
   if is_blocked { @last_blocked = now }
+  @is_jammed = (@is_jammed or (is_blocked and @motion == :opening)) and @position == :ajar
   @is_forced = (@is_forced or @was_left_shut) and @position == :ajar and demand != :open
   if demand == :open { @is_letting_go = false }
   has_let_go = @is_letting_go and now - @since >= letting_go_time

@@ -172,3 +172,28 @@ test "a hold doesn't let a forced lid open further, and it's only once it rests 
   bench.run(10s, :close, is_held: true)
   expect bench.rests_at(22) and not bench.lid.is_forced
 }
+
+test "a lid that's stopped as it opens is jammed, until it's fully open or shut" {
+  var bench = Bench {}
+  bench.board.lid.on_top = Obstacle { percent_open: 30, load_grams: each(u16(100), 400) }
+  bench.run(200ms, :open)
+  expect not bench.lid.is_jammed
+  bench.run(2s, :open)
+  expect bench.lid.is_jammed
+
+  bench.board.lid.on_top = none
+  demand = each(Demand.open, Demand.close)
+  while bench.board.lid.position() == :ajar {
+    expect bench.lid.is_jammed
+    bench.run(watch_time, demand)
+  }
+
+  bench.run(watch_time)
+  expect not bench.lid.is_jammed
+}
+
+test "one that meets resistance as it closes isn't jammed" {
+  var bench = bench_letting_go()
+  bench.run(1s)
+  expect bench.rests_at(22) and not bench.lid.is_jammed
+}

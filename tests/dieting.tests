@@ -1,11 +1,11 @@
 // Runs the feeder beside a slow, plain model of the rules on meals, through generated nights.
 //
 // Each night lasts a minute or two around midnight, so that meals start, end and run out often.
-// Only one cat is there at a time, so every read finds her, and nothing gets in the lid's way.
+// Only one cat is there at a time, so every read finds her, and nothing gets under the lid.
 
 import feeder { Feeder, Identity, Meal, Plan, TimeLeft, Visit }
 import ../hardware { Antenna, Motor, probe_time, read_time }
-import ../simulator { Board, Cat }
+import ../simulator { Board, Cat, Obstacle, Percent }
 
 table Pet | number: u32 {
   miso    | 0x0ca7_f00d
@@ -30,9 +30,11 @@ type Event =
   | set_clock(Mark)
   | stall(Seconds)
   | lift_lid
+  | weigh_lid_down(Percent)
+  | free_lid
   | restart
 
-data Sighting { at: Duration, is_lid_open: Bool }
+data Sighting { at: Duration, is_lid_open: Bool, is_lid_jammed: Bool = false }
 
 // All that the model knows of one cat. `misses` counts the reads in a row that have missed her.
 data Record {
@@ -83,6 +85,8 @@ type Model {
   next_clock: Duration? = none,
   reads: Int = 0,
   is_lid_open: Bool = false,
+  is_lid_jammed: Bool = false,
+  last_blocked: Duration = -1h,
   has_sensed_shut: Bool = false,
   visits: List<Visit> = [],
 }
@@ -136,9 +140,10 @@ fn Model.collect(edit self, found: Pet?, at: Duration) -> Bool {
 fn Model.sight(edit self, pet: Pet, at: Duration) {
   edit record = @records[Int(pet)]
   gap = at - record.last_sighting.at
-  is_eating = gap <= 10s and record.last_sighting.is_lid_open and @is_lid_open
+  was_jammed = record.last_sighting.is_lid_jammed or @is_lid_jammed
+  is_eating = gap <= 10s and record.last_sighting.is_lid_open and @is_lid_open and not was_jammed
   if is_eating and record.meal_on(@clock) is not none { record.count += gap }
-  record.last_sighting = Sighting { at, is_lid_open: @is_lid_open }
+  record.last_sighting = Sighting { at, is_lid_open: @is_lid_open, is_lid_jammed: @is_lid_jammed }
   if gap > 10s {
     @visits.push(Visit {
       cat: pet.tag(),
@@ -183,6 +188,8 @@ fn Night.play(edit self, event: Event) {
     }
     :stall(seconds) => @board.wait_until(@board.now + seconds * 1s)
     :lift_lid => if @board.lid.motion == :stopped { @board.lid.force_to(50) }
+    :weigh_lid_down(percent_open) => @board.lid.on_top = Obstacle { percent_open }
+    :free_lid => @board.lid.on_top = none
 
     // Miso is given a meal that isn't on, in case she's at the open lid.
     :restart => {
@@ -230,6 +237,15 @@ fn Night.step(edit self, pet: Pet?) -> Duration {
   @model.is_lid_open = position != :shut
   if position == :shut { @model.has_sensed_shut = true }
 
+  // Apart from a new driver's first step, only a weight stops the lid short of open.
+  if before == :opening and motion == :stopped and position != :open and @model.reads > 0 {
+    expect @board.lid.longest_push > 0s
+    (@model.is_lid_jammed, @model.last_blocked) = (true, now)
+  }
+
+  if position != :ajar { @model.is_lid_jammed = false }
+  if now - @model.last_blocked < 3s { (should_open, should_close) = (false, false) }
+
   if before != :opening {
     expect (motion == :opening) == (should_open and (position != :open or before == :closing))
   }
@@ -244,11 +260,13 @@ fn Night.step(edit self, pet: Pet?) -> Duration {
 test "the lid, the visits and the time left are always as the model says" (
   first_meal: (Mark, Mark, Seconds),
   clock: Mark,
+  weight: Percent?,
   events: List<(Event, Seconds?)>,
 ) {
   var night = Night {}
   night.play(:one_meal(:miso, first_meal.0, first_meal.1, first_meal.2))
   night.play(:set_clock(clock))
+  if weight is some(percent_open) { night.play(:weigh_lid_down(percent_open)) }
   night.play(:stay(:miso, 3))
 
   // Miso often comes between the events, so that they have a count to act on.
