@@ -21,6 +21,7 @@ None.
 10. Giving a plan or setting the clock never loses or alters a visit.
 11. Each level in a bowl report was measured at its own setting, during that one check.
 12. Checking the bowl never keeps a due cat from her food, and never opens the lid.
+13. A sighting at a jammed lid adds no eating time, to any count or any visit.
 
 ## Other rules
 ### The clock and the plans
@@ -41,6 +42,10 @@ None.
 - The time between two successive sightings of a cat is *eating time* if they're at most ten seconds
   apart and both found the lid open, even partly, whoever it opened for. It's counted when the later
   one is collected, before deciding whether she's due, and even if her visit was dropped.
+- The lid is *jammed* from when it meets resistance while opening, until it's sensed fully open or
+  shut. So one that's held shut isn't jammed, and nor is one that a new driver finds ajar.
+- There's no eating time between two sightings if either found the lid jammed. Such a sighting still
+  found the lid open, and being jammed makes no difference to the motor.
 - Her count goes back to zero when the clock reaches the start of one of her meals, and is zero
   while none is on. Setting the clock forward by under twelve hours counts as reaching the times
   between, and the new time itself. Any other setting is backward, and reaches nothing.

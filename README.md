@@ -42,7 +42,8 @@ For a board of your own, provide the `Antenna` and `Motor` ports in hardware.ste
 
 A `Meal` comes every day. It's on from its `start` until just before its `end`, may cross midnight, and lasts all day if the two are equal. `set_plan` and `set_clock` fail with a `Refusal`, and change nothing, if meals overlap (`:overlap`), an allowance is zero or less (`:no_allowance`), or a time is outside the day (`:outside_day`). Midnight is `0s`, and never `24h`.
 
-- *Eating time* is the time between two successive sightings of a cat, if they're at most ten seconds apart and both found the lid open. Her count of it goes back to zero when one of her meals starts, and is zero while none is on.
+- *Eating time* is the time between two successive sightings of a cat, if they're at most ten seconds apart and both found the lid open and not jammed. Her count of it goes back to zero when one of her meals starts, and is zero while none is on.
+- The lid is *jammed* from when it meets resistance while opening, until it's sensed fully open or shut.
 - A cat is *due* if she has any time, or if one of her meals is on and her count is under its allowance. The lid opens for a cat who's due.
 - A cat who's read while she's due is *served* until twelve reads in a row have missed her. The lid stays open for a cat who's served. Any other cat is treated like a thief.
 
@@ -66,6 +67,7 @@ A `Meal` comes every day. It's on from its `start` until just before its `end`, 
 - **A restart renews her allowance,** since the counts are only in memory. Give a new driver the plans and the time before its first step. If it finds the lid open, any cat with meals can keep it so until she leaves, even outside her meals.
 - **So can the clock, or a plan with no meal on.** If you set the clock back to before a meal's start, the meal starts again when the clock gets there. Setting it forward by under twelve hours starts any meal that it passes, and any other setting counts as backward. A new plan only keeps her count if one of its meals is on, so a spell of `:any_time` clears it.
 - **Eating time is time at an open lid.** The feeder can't tell whether she's eating, so it counts even if the lid is only ajar, or was opened for someone else.
+- **A lid that jams when it's nearly open feeds her uncounted.** The feeder can't tell how far a jammed lid has opened, so none of that time is eating time. Her visit still says that she found the lid open, and `last_blocked()` shows the jam.
 - **A thief can work the lid open.** A lid that's pried from shut is *forced*. If it closes on a claw, it backs away for 200 ms, which is about a fifth of its travel on the simulator, and tries again after a pause. A thief who follows the lid up gains that much at each try, and has it fully open on the fifth, within 15 seconds. Any other lid backs away fully, since a head may be under it. That includes one that was pried fully open, or before a restart.
 - **Two cats that are equally near can shut each other out,** even if both are due. Their tags drown each other out, and a signal that can't be read doesn't hold the lid open. So it closes, even in the middle of a meal, and stays shut until one of them moves.
 - **A crumb under the lid after a meal is treated like a head.** The lid keeps backing away fully and trying again, which leaves the food uncovered most of the time. To notice it, have your program watch `last_blocked()`, which stays within the last few seconds until the crumb is cleared.
@@ -95,6 +97,7 @@ The antenna works in *rounds*, up to four a second. A round may start one *read*
 - A cat is served from a read that's collected while she's due, until twelve reads in a row have missed her. So is a cat with meals who's read before a new driver has sensed the lid shut. No other cat is.
 - A closing lid, forced or not, reverses in the same step that senses over 150 g against it before it's shut. It also reverses if it's still not shut after two seconds, or on two reads of a due cat.
 - A lid is forced if one step left it shut and at rest, with no hold, and the next finds it ajar. It stays forced until it's sensed shut or fully open, there are two reads of a due cat, or it rests during a hold.
+- A lid is jammed from the step that finds it ajar and meeting resistance while it opens, until one senses it fully open or shut.
 - A forced lid that reverses is stopped by the first step that's 200 ms or more later, unless two reads of a due cat come first.
 - An opening lid stops in the same step that senses over 150 g after its first 100 ms, or finds that it's still not open after two seconds. So no step leaves the motor running one way for over two seconds. `last_blocked()` gives the latest such resistance, in either direction.
 - Otherwise a moving lid goes on until it's sensed at the end, and stops there. While it moves, the driver asks for a step every 10 ms.
@@ -106,7 +109,7 @@ The antenna works in *rounds*, up to four a second. A round may start one *read*
 - A plan is accepted just when its times are within the day, its allowances are over zero, and none of its meals starts while another is on. So no two are ever on at once. The clock is accepted just when its time is within the day. A refusal changes nothing. That it gives the right reason is only tested.
 - A new driver starts from midnight, with any time for the allowed cats, no meals for the rest, and no counts. A plan or a time that's accepted takes effect at the next step, and otherwise the plans stay as they are and the clock keeps pace with `now`.
 - At each step, a cat's count goes back to zero if the clock has reached the start of one of her meals, by running or by being set forward by under twelve hours, or if none is on. Then, if one is on, a sighting of her adds its eating time. Nothing else changes a count, and it's never negative.
-- A sighting's eating time is the time since the cat's last one, if that's at most ten seconds and both found the lid open, even partly. Otherwise it's zero. Dropping a visit doesn't affect it.
+- A sighting's eating time is the time since the cat's last one, if that's at most ten seconds and both found the lid open, even partly, and not jammed. Otherwise it's zero. So a sighting at a jammed lid adds nothing to any count or any visit. Dropping a visit doesn't affect it.
 - `time_left` gives no limit for any time, and otherwise what the count leaves of the allowance of the meal that's on, or nothing.
 
 **The antenna**
@@ -147,7 +150,7 @@ The antenna works in *rounds*, up to four a second. A round may start one *read*
 - That the probes notice an animal, and that tuning copes with noise, the flat tails of a real resonance and a steel bowl.
 - That a minute after any change of bowl, each read is on a highest setting and a cat is noticed at once. Generated shapes check that, with bowl checks, an open lid and noise of up to ±2, which may cost up to 8 levels.
 - That all this adds up: an allowed cat is fed, the lid shuts after her, and the visits say who really came. Generated households check that against where the cats and the lid really are, with two allowed cats, a thief, obstacles, prying, holds, bowl checks, a slipping clutch and restarts. Those cats may eat at any time.
-- That the rules on meals add up over many steps. Generated nights, with new plans, clock settings, stalls and restarts, check the lid, the visits and the time left against a plain model. They have one cat at a time, and no obstacles or holds.
+- That the rules on meals add up over many steps. Generated nights, with new plans, clock settings, weights on the lid, stalls and restarts, check the lid, the visits and the time left against a plain model. They have one cat at a time, nothing under the lid, and no holds.
 - That a bowl check is finished within two seconds, that an idle feeder stays idle after one, and that checks, even one after another, leave the times of the steps, the reads, the lid's moves and the visits just as they'd have been.
 - How far 200 ms takes the lid, and so how much a thief gains at each try.
 - That noise isn't taken for movement, so that an idle antenna is on for about 0.25% of the time, and for under 3% while a cat waits for her meal.

@@ -241,7 +241,7 @@ pub fn Feeder.step(edit self, now: Duration) -> Duration uses hardware.Antenna, 
       arrived: at,
       last_seen: at,
       found_lid_open: is_lid_open,
-      eating_time: (old @timer).time_eaten(cat, at, is_lid_open),
+      eating_time: (old @timer).time_eaten(cat, at, (old @lid).lets_cats_eat()),
     })
   } else {
     identical(@log, old @log)
@@ -249,7 +249,7 @@ pub fn Feeder.step(edit self, now: Duration) -> Duration uses hardware.Antenna, 
 
   // Eating time is measured between just those sightings.
   claim if Antenna.finish_read called and @presence.identified_cat() is some(cat) {
-    @timer.follows(old @timer, cat, old @reader.last_read, old @lid.position != :shut)
+    @timer.follows(old @timer, cat, old @reader.last_read, (old @lid).lets_cats_eat())
   } else {
     identical(@timer, old @timer)
   }
@@ -257,14 +257,17 @@ pub fn Feeder.step(edit self, now: Duration) -> Duration uses hardware.Antenna, 
   // The clock runs, the owner's changes take effect, and then a sighting's eating time is counted.
   // Wherever these claims ask who is due, it's after all that.
   claim if Antenna.finish_read called and @presence.identified_cat() is some(cat) {
-    eating_time = (old @timer).time_eaten(cat, old @reader.last_read, old @lid.position != :shut)
+    eating_time = (old @timer).time_eaten(cat, old @reader.last_read, (old @lid).lets_cats_eat())
     @schedule.follows(old @schedule, now - old @last_step, cat, eating_time)
   } else {
     @schedule.follows(old @schedule, now - old @last_step, none, 0s)
   }
 
   // A jammed lid costs no cat any of her allowance, and no visit says that she ate at it.
-  claim if old @lid.is_jammed { @schedule.follows(old @schedule, now - old @last_step, none, 0s) }
+  claim if old @lid.is_jammed {
+    @schedule.follows(old @schedule, now - old @last_step, none, 0s)
+  }
+
   claim if old @lid.is_jammed {
     every visit in @visits() {
       visit.eating_time == 0s or any earlier in (old self).visits() {
@@ -308,7 +311,7 @@ pub fn Feeder.step(edit self, now: Duration) -> Duration uses hardware.Antenna, 
     // A read that's collected too late to move the lid still shows who was there when it ran.
     if @presence.confirmed_cat(read, read.at) is some(cat) {
       is_lid_open = @lid.position != :shut
-      eating_time = @timer.record(cat, read.at, is_lid_open)
+      eating_time = @timer.record(cat, read.at, can_eat: is_lid_open and not @lid.is_jammed)
       @schedule.count(cat, eating_time)
       @log.record(cat, @schedule.is_due(cat), read.at, is_lid_open, eating_time)
     }

@@ -7,7 +7,7 @@ import ../tag { Identity }
 // A cat that's unseen for longer than this wasn't eating meanwhile.
 const longest_gap = 10s
 
-// `seen_eating` has the time of each cat's latest sighting, if that found the lid open. It's kept
+// `seen_eating` has the time of each cat's latest sighting, if she could eat then. It's kept
 // apart from the visits, so that a visit that's dropped can't win a cat more food.
 pub type EatingTimer { pub readonly seen_eating: Map<Identity, Duration> = Map() }
 
@@ -17,33 +17,24 @@ pub fn EatingTimer.new() -> EatingTimer {
   EatingTimer {}
 }
 
-// Notes a sighting, and returns the eating time since the cat's last one.
-pub fn EatingTimer.record(edit self, cat: Identity, at: Duration, is_lid_open: Bool) -> Duration {
-  claim result == (old self).time_eaten(cat, at, is_lid_open)
-  claim @follows(old self, cat, at, is_lid_open)
+// Notes a sighting, and returns the eating time since the cat's last one. She `can_eat` at a lid
+// that's open and isn't jammed.
+pub fn EatingTimer.record(edit self, cat: Identity, at: Duration, can_eat: Bool) -> Duration {
+  claim result == (old self).time_eaten(cat, at, can_eat)
+  claim @follows(old self, cat, at, can_eat)
 
   @seen_eating.retain((_, seen) => at - seen <= longest_gap)
   previous = @seen_eating.swap_remove(cat)
-  if not is_lid_open { return 0s }
+  if not can_eat { return 0s }
   @seen_eating[cat] = at
   at - (previous else at)
 }
 
 // The claims are written in these terms, which share no code or constants with the above.
 
-// The time since the cat's last sighting, if that's at most ten seconds and both found the lid
-// open.
-pub spec fn EatingTimer.time_eaten(
-  self,
-  cat: Identity,
-  at: Duration,
-  is_lid_open: Bool,
-) -> Duration {
-  if is_lid_open and @seen_eating.get(cat) is some(seen) and at - seen <= 10s {
-    at - seen
-  } else {
-    0s
-  }
+// The time since the cat's last sighting, if that's at most ten seconds and she could eat at both.
+pub spec fn EatingTimer.time_eaten(self, cat: Identity, at: Duration, can_eat: Bool) -> Duration {
+  if can_eat and @seen_eating.get(cat) is some(seen) and at - seen <= 10s { at - seen } else { 0s }
 }
 
 // Whether this is `earlier` with one more sighting. Other cats' are kept for ten seconds.
@@ -52,12 +43,12 @@ pub spec fn EatingTimer.follows(
   earlier: EatingTimer,
   cat: Identity,
   at: Duration,
-  is_lid_open: Bool,
+  can_eat: Bool,
 ) -> Bool {
   every other: Identity {
     @seen_eating.get(other)
       == if other == cat {
-        if is_lid_open { some(at) } else { none }
+        if can_eat { some(at) } else { none }
       } else if earlier.seen_eating.get(other) is some(seen) and at - seen <= 10s {
         some(seen)
       } else {

@@ -1,10 +1,10 @@
 const miso = Identity { number: 0x0ca7_f00d }
 const bandit = Identity { number: 0x0ca7_f00c }
 
-// The eating time at each sighting, which is a cat, a time and whether the lid was open.
+// The eating time at each sighting, which is a cat, a time and whether she could eat.
 fn times(sightings: [(Identity, Duration, Bool)]) -> List<Duration> {
   var timer = EatingTimer.new()
-  sightings.map(((cat, at, is_lid_open)) => timer.record(cat, at, is_lid_open))
+  sightings.map(((cat, at, can_eat)) => timer.record(cat, at, can_eat))
 }
 
 test "sightings that are over ten seconds apart have no eating time between them" {
@@ -12,7 +12,7 @@ test "sightings that are over ten seconds apart have no eating time between them
     == [0s, 10s, 0s, 999ms]
 }
 
-test "both sightings have to find the lid open, with none between them that found it shut" {
+test "she has to be able to eat at both sightings, and at each one between them" {
   expect times([(miso, 1s, false), (miso, 2s, true), (miso, 3s, false), (miso, 4s, true)])
     == [0s, 0s, 0s, 0s]
 }

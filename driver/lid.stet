@@ -195,6 +195,9 @@ fn Lid.motion_from_rest(self, now: Duration, demand: Demand, is_held: Bool) -> M
   }
 }
 
+// Whether it was last sensed open, even partly, and isn't jammed.
+pub spec fn Lid.lets_cats_eat(self) -> Bool { @position != :shut and not @is_jammed }
+
 // Whether a closing lid was just sensed to be short of shut, and either loaded or late.
 pub spec fn Lid.is_closing_on_something(self, now: Duration) -> Bool {
   @motion == :closing

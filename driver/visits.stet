@@ -12,7 +12,7 @@ pub type Capacity = Int where it >= 1
 // The times are of the first and last sightings, since start-up. `is_allowed` says whether the cat
 // was due at any of them. `found_lid_open` says whether the lid was open at any, even partly, so
 // for a cat that isn't allowed, it's a chance that she had to steal. `eating_time` is how much of
-// the time between them she spent at an open lid.
+// the time between them she spent at a lid that was open and not jammed.
 pub data Visit {
   cat: Identity,
   is_allowed: Bool,
