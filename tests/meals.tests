@@ -298,3 +298,40 @@ test "her eating time starts once a jammed lid has opened fully" {
   kitchen.until("07:02:50")
   expect kitchen.allowed() == [true] and 54s <= kitchen.visit(0).eating_time <= 60s
 }
+
+test "setting the clock back into a meal that has just ended doesn't give it to her again" {
+  var kitchen = Kitchen.new("07:55", one_breakfast())
+  expect kitchen.lets_in(miso, "07:55:10", "07:58:20")
+  kitchen.until("08:00:01")
+  if each(false, true) { kitchen.driver.set_plan(miso, one_breakfast()) }
+  kitchen.set_clock("07:59:55")
+  kitchen.until("07:59:56")
+  expect kitchen.driver.time_left(miso) == :nothing
+  kitchen.expect_shut_until("08:00:56", miso)
+}
+
+// It's 08:30, and Miso ate for a minute of her breakfast.
+fn kitchen_after_breakfast() -> Kitchen {
+  var kitchen = Kitchen.new("07:55", one_breakfast())
+  expect kitchen.lets_in(miso, "07:55:10", "07:56:10")
+  kitchen.until("08:30")
+  kitchen
+}
+
+test "it gives her back what she had left" {
+  var kitchen = kitchen_after_breakfast()
+  kitchen.set_clock("07:30")
+  kitchen.until("07:30:01")
+  expect kitchen.driver.time_left(miso) is :time(left) and 120s <= left <= 122s
+}
+
+test "but a clock that reaches the meal's start again renews it, and so does a new plan" {
+  var set_back = kitchen_after_breakfast(), replanned = copy set_back
+  set_back.set_clock("06:59")
+  set_back.until("07:00:01")
+  expect set_back.driver.time_left(miso) == :time(180s)
+
+  replanned.driver.set_plan(miso, :meals([meal("08:15", "09:00", 180s)]))
+  replanned.until("08:30:01")
+  expect replanned.driver.time_left(miso) == :time(180s)
+}
