@@ -114,3 +114,41 @@ test "a refusal changes nothing, not even a change that's waiting" {
   expect schedule.set_plan(each(miso, bandit), meals([(1h, 1h), (2h, 3h)])) fails :overlap(_, _)
   expect schedule == before
 }
+
+type HalfHours = Int where 0 <= it < 48
+type Change = wait(HalfHours) | set_clock(HalfHours) | same_plan
+
+test "her allowance is only renewed if the clock reaches the start of her meal" (
+  start: HalfHours,
+  end: HalfHours,
+  changes: List<Change>,
+) {
+  plan = meals([(start * 30m, end * 30m)])
+  var schedule = Schedule([]), clock: Int = start, eaten = 0s
+  schedule.set_plan(miso, plan)
+  schedule.set_clock_and_step(start * 30m)
+  for change in changes {
+    var reached = 0
+    match change {
+      :wait(halves) => {
+        reached = halves
+        schedule.advance(halves * 30m)
+      }
+      :set_clock(halves) => {
+        if (halves - clock).floor_mod(48) < 24 { reached = (halves - clock).floor_mod(48) }
+        schedule.set_clock_and_step(halves * 30m)
+      }
+      :same_plan => schedule.set_plan(miso, plan)
+    }
+
+    if (start - clock - 1).floor_mod(48) < reached { eaten = 0s }
+    clock = schedule.time / 30m
+
+    // She eats for a second whenever she's let in.
+    if schedule.time_left(miso) is :time(left) {
+      expect left == 1m - eaten
+      schedule.count(miso, 1s)
+      eaten += 1s
+    }
+  }
+}

@@ -27,6 +27,7 @@ type Event =
   | two_meals(Pet, Mark, Mark, Seconds)
   | any_time(Pet)
   | no_meals(Pet)
+  | same_plan(Pet)
   | set_clock(Mark)
   | stall(Seconds)
   | lift_lid
@@ -37,10 +38,12 @@ type Event =
 data Sighting { at: Duration, is_lid_open: Bool, is_lid_jammed: Bool = false }
 
 // All that the model knows of one cat. `misses` counts the reads in a row that have missed her.
+// `last_on` is the last of her meals that was on under this plan, and her count then.
 data Record {
   plan: Plan,
   next_plan: Plan? = none,
   count: Duration = 0s,
+  last_on: (Meal, Duration)? = none,
   is_served: Bool = false,
   misses: Int = 0,
   last_read: Duration = -1h,
@@ -71,7 +74,19 @@ fn Record.pass(edit self, clock: Duration, span: Duration) {
   for second in clock / 1s + 1..=(clock + span) / 1s {
     time = second % (24 * 3600) * 1s
     if @meal_on(time) is none or @meals().any(meal => meal.start == time) { @count = 0s }
+    @note_meal(time)
   }
+}
+
+fn Record.note_meal(edit self, clock: Duration) {
+  if @meal_on(clock) is some(meal) { @last_on = (meal, @count) }
+}
+
+fn Record.take_plan(edit self) {
+  plan = @next_plan.take() else return
+  before = @meals().sorted_by(meal => meal.start)
+  @plan = plan
+  if @meals().sorted_by(meal => meal.start) != before { @last_on = none }
 }
 
 fn ahead(from: Duration, to: Duration) -> Duration {
@@ -97,14 +112,17 @@ fn Model.begin_step(edit self, now: Duration) {
 
   clock = @next_clock.take() else @clock
   for edit record in @records {
-    if record.next_plan.take() is some(plan) { record.plan = plan }
+    record.take_plan()
     if ahead(@clock, clock) < 12h {
       if record.meals().any(meal => 0s < ahead(@clock, meal.start) <= ahead(@clock, clock)) {
-        record.count = 0s
+        (record.count, record.last_on) = (0s, none)
       }
+    } else if record.last_on is some((meal, count)) and record.meal_on(clock) == meal {
+      record.count = count
     }
 
     if record.meal_on(clock) is none { record.count = 0s }
+    record.note_meal(clock)
   }
 
   @clock = clock
@@ -143,6 +161,7 @@ fn Model.sight(edit self, pet: Pet, at: Duration) {
   was_jammed = record.last_sighting.is_lid_jammed or @is_lid_jammed
   is_eating = gap <= 10s and record.last_sighting.is_lid_open and @is_lid_open and not was_jammed
   if is_eating and record.meal_on(@clock) is not none { record.count += gap }
+  record.note_meal(@clock)
   record.last_sighting = Sighting { at, is_lid_open: @is_lid_open, is_lid_jammed: @is_lid_jammed }
   if gap > 10s {
     @visits.push(Visit {
@@ -182,6 +201,7 @@ fn Night.play(edit self, event: Event) {
     }
     :any_time(pet) => @set_plan(pet, :any_time)
     :no_meals(pet) => @set_plan(pet, :meals([]))
+    :same_plan(pet) => @set_plan(pet, :meals(@model.records[Int(pet)].meals().reversed()))
     :set_clock(mark) => {
       @driver.set_clock(time_at(mark))
       @model.next_clock = time_at(mark)
@@ -276,4 +296,8 @@ test "the lid, the visits and the time left are always as the model says" (
   }
 
   night.play(:stay(:miso, 5))
+
+  // By now her first meal is usually over, and this goes back into it.
+  night.play(:set_clock(first_meal.0))
+  night.play(:stay(:miso, 2))
 }
