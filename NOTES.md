@@ -1,7 +1,10 @@
 # Notes
 
 ## Open questions about the spec
-None.
+- Should setting the clock back keep the count of any meal but the last? Only the last is kept, and
+  a meal becomes the last as soon as the clock reaches its start, even if a stall or a setting goes
+  right past it. So with meals of 07:00 to 08:00 and 08:00 to 09:00, going back from 08:00:01 to
+  07:59:55 carries the second's count into the first, and she's due again.
 
 ## Rules that must always hold
 1. The lid only starts opening after two valid reads of exactly the same identity, for a cat who's
@@ -22,6 +25,7 @@ None.
 11. Each level in a bowl report was measured at its own setting, during that one check.
 12. Checking the bowl never keeps a due cat from her food, and never opens the lid.
 13. A sighting at a jammed lid adds no eating time, to any count or any visit.
+14. Setting the clock back into a cat's last meal doesn't renew its allowance.
 
 ## Other rules
 ### The clock and the plans
@@ -49,6 +53,9 @@ None.
 - Her count goes back to zero when the clock reaches the start of one of her meals, and is zero
   while none is on. Setting the clock forward by under twelve hours counts as reaching the times
   between, and the new time itself. Any other setting is backward, and reaches nothing.
+- If the clock is set back into the last of her meals that was on, her count is what it was when that
+  meal was last on, unless her plan has changed since, even if it has changed back. Giving her the
+  same meals again, in any order, isn't a change.
 - A meal can start more than once a day. A clock that's set back to before its start, as at the end
   of summer time, reaches that start again, which renews the allowance.
 - A new plan keeps her count only if one of its meals is on, and *any time* has no meals. So a cat

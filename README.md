@@ -42,7 +42,7 @@ For a board of your own, provide the `Antenna` and `Motor` ports in hardware.ste
 
 A `Meal` comes every day. It's on from its `start` until just before its `end`, may cross midnight, and lasts all day if the two are equal. `set_plan` and `set_clock` fail with a `Refusal`, and change nothing, if meals overlap (`:overlap`), an allowance is zero or less (`:no_allowance`), or a time is outside the day (`:outside_day`). Midnight is `0s`, and never `24h`.
 
-- *Eating time* is the time between two successive sightings of a cat, if they're at most ten seconds apart and both found the lid open and not jammed. Her count of it goes back to zero when one of her meals starts, and is zero while none is on.
+- *Eating time* is the time between two successive sightings of a cat, if they're at most ten seconds apart and both found the lid open and not jammed. Her count of it goes back to zero when one of her meals starts, and is zero while none is on. If the clock is set back into the last of her meals that was on, her count is what it was when that meal was last on, unless her plan has changed since. Giving her the same meals again, in any order, isn't a change.
 - The lid is *jammed* from when it meets resistance while opening, until it's sensed fully open or shut.
 - A cat is *due* if she has any time, or if one of her meals is on and her count is under its allowance. The lid opens for a cat who's due.
 - A cat who's read while she's due is *served* until twelve reads in a row have missed her. The lid stays open for a cat who's served. Any other cat is treated like a thief.
@@ -65,7 +65,7 @@ A `Meal` comes every day. It's on from its `start` until just before its `end`, 
 ## What an owner should know
 - **A cat who never steps away can eat past her allowance,** and past the end of her meal, for as long as she likes. The lid never starts closing on a cat who's served, so the allowance only keeps her from coming back. Her visit shows how long she ate.
 - **A restart renews her allowance,** since the counts are only in memory. Give a new driver the plans and the time before its first step. If it finds the lid open, any cat with meals can keep it so until she leaves, even outside her meals.
-- **So can the clock, or a plan with no meal on.** If you set the clock back to before a meal's start, the meal starts again when the clock gets there. Setting it forward by under twelve hours starts any meal that it passes, and any other setting counts as backward. A new plan only keeps her count if one of its meals is on, so a spell of `:any_time` clears it.
+- **So can the clock, or a plan with no meal on.** If you set the clock back to before a meal's start, the meal starts again when the clock gets there. Only her last meal's count is kept, so going back into an earlier meal can feed her again too. Setting it forward by under twelve hours starts any meal that it passes, and any other setting counts as backward. A new plan only keeps her count if one of its meals is on, so a spell of `:any_time` clears it.
 - **Eating time is time at an open lid.** The feeder can't tell whether she's eating, so it counts even if the lid is only ajar, or was opened for someone else.
 - **A lid that jams when it's nearly open feeds her uncounted.** The feeder can't tell how far a jammed lid has opened, so none of that time is eating time. Her visit still says that she found the lid open, and `last_blocked()` shows the jam.
 - **A thief can work the lid open.** A lid that's pried from shut is *forced*. If it closes on a claw, it backs away for 200 ms, which is about a fifth of its travel on the simulator, and tries again after a pause. A thief who follows the lid up gains that much at each try, and has it fully open on the fifth, within 15 seconds. Any other lid backs away fully, since a head may be under it. That includes one that was pried fully open, or before a restart.
@@ -108,7 +108,7 @@ The antenna works in *rounds*, up to four a second. A round may start one *read*
 **The meals**
 - A plan is accepted just when its times are within the day, its allowances are over zero, and none of its meals starts while another is on. So no two are ever on at once. The clock is accepted just when its time is within the day. A refusal changes nothing. That it gives the right reason is only tested.
 - A new driver starts from midnight, with any time for the allowed cats, no meals for the rest, and no counts. A plan or a time that's accepted takes effect at the next step, and otherwise the plans stay as they are and the clock keeps pace with `now`.
-- At each step, a cat's count goes back to zero if the clock has reached the start of one of her meals, by running or by being set forward by under twelve hours, or if none is on. Then, if one is on, a sighting of her adds its eating time. Nothing else changes a count, and it's never negative.
+- At each step, a cat's count goes back to zero if the clock has reached the start of one of her meals, by running or by being set forward by under twelve hours, or if none is on. But if the clock is set back into the last of her meals that was on, her count is what it was at that meal's last step, so long as her meals have stayed the same and the clock has reached none of their starts since. Then, if one is on, a sighting of her adds its eating time. Nothing else changes a count, and it's never negative.
 - A sighting's eating time is the time since the cat's last one, if that's at most ten seconds and both found the lid open, even partly, and not jammed. Otherwise it's zero. So a sighting at a jammed lid adds nothing to any count or any visit. Dropping a visit doesn't affect it.
 - `time_left` gives no limit for any time, and otherwise what the count leaves of the allowance of the meal that's on, or nothing.
 

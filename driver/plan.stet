@@ -48,6 +48,14 @@ internal fn Plan.meal_at(self, time: Duration) -> Meal? {
   @daily_meals().first_where(meal => meal.is_on(time))
 }
 
+// The order that they're listed in makes no difference.
+internal fn Plan.has_same_meals(self, other: Plan) -> Bool {
+  claim result == every meal: Meal { @has_meal(meal) == other.has_meal(meal) }
+
+  (ours, theirs) = (@daily_meals(), other.daily_meals())
+  ours.all(meal => theirs.has(meal)) and theirs.all(meal => ours.has(meal))
+}
+
 pub fn checked_time(time: Duration) -> TimeOfDay fails Refusal {
   claim succeeds == is_in_day(time)
   claim if succeeds { result == time }
@@ -87,14 +95,22 @@ pub spec fn Plan.is_valid(self) -> Bool {
   }
 }
 
+internal spec fn Plan.has_meal(self, meal: Meal) -> Bool {
+  self is :meals(meals) and meals.has(meal)
+}
+
 internal spec fn Plan.has_meal_on(self, time: Duration) -> Bool {
   self is :meals(meals) and any meal in meals { meal.covers(time) }
 }
 
-// Whether the clock has reached the start of one of the meals, or has ended up where none is on.
+// Whether the clock has reached the start of one of the meals.
+internal spec fn Plan.is_started_by(self, sweep: Sweep) -> Bool {
+  self is :meals(meals) and any meal in meals { sweep.reaches(meal.start) }
+}
+
+// Whether it has done that, or has ended up where none is on.
 internal spec fn Plan.is_reset_by(self, sweep: Sweep) -> Bool {
-  not @has_meal_on(sweep.to)
-    or (self is :meals(meals) and any meal in meals { sweep.reaches(meal.start) })
+  @is_started_by(sweep) or not @has_meal_on(sweep.to)
 }
 
 // No moment of the day is in two meals, so there's never a doubt about which allowance applies.

@@ -91,6 +91,7 @@ pub spec fn Schedule.is_new(self, allowed: [Identity]) -> Bool {
     diet = @diet_of(cat)
     diet.next_plan is none
       and diet.eaten == 0s
+      and diet.last_meal is none
       and if allowed.has(cat) {
         diet.plan is :any_time
       } else {
@@ -105,6 +106,7 @@ pub spec fn Schedule.has_been_given(self, earlier: Schedule, cat: Identity, plan
     (diet, before) = (@diet_of(other), earlier.diet_of(other))
     diet.plan == before.plan
       and diet.eaten == before.eaten
+      and diet.last_meal == before.last_meal
       and diet.next_plan == if other == cat { some(plan) } else { before.next_plan }
   }
 }

@@ -74,6 +74,42 @@ test "setting it back into an earlier meal keeps the count, until a start is rea
   expect schedule.time_left(miso) == :time(1m)
 }
 
+test "her last meal's count comes back if the plan is the same, in whichever order" {
+  first = (7h, 8h)
+  second = (12h, 13h)
+  var schedule = after_eating([first, second])
+  schedule.advance(1h)
+  is_changed = each(false, true)
+  if is_changed {
+    schedule.set_plan(miso, each(Plan.any_time, meals([first]), meals([first, (12h, 14h)])))
+    schedule.advance(1s)
+  }
+
+  schedule.set_plan(miso, meals([second, first]))
+  schedule.set_clock_and_step(7h)
+  expect schedule.time_left(miso) == :time(if is_changed { 1m } else { 20s })
+}
+
+test "it comes back even if the meal ended since the last step" {
+  var schedule = after_eating([(7h, 8h)])
+  schedule.set_clock(7h + 59m)
+  schedule.advance(1h)
+  expect schedule.time_left(miso) == :time(20s)
+}
+
+test "but not for another meal, nor once the clock has been through another" {
+  var schedule = after_eating([(5h, 6h), (7h, 8h), (9h, 10h)])
+  (wait, time) = each((1h, 5h + 30m), (3h, 7h + 30m), (3h, 9h + 30m))
+  if each(false, true) {
+    schedule.advance(wait)
+  } else {
+    schedule.set_clock_and_step(schedule.time + wait)
+  }
+
+  schedule.set_clock_and_step(time)
+  expect schedule.time_left(miso) == :time(1m)
+}
+
 test "a new plan doesn't reset the count, even if its meal started since the last step" {
   var schedule = after_eating([(7h, 8h)])
   schedule.set_plan(miso, meals([(each(6h, 7h + 30m, 7h + 31m), 9h)]))
