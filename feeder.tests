@@ -512,3 +512,26 @@ test "by default, the latest 256 visits are kept" {
     == List.filled_by(256, at => at + 1)
   expect kitchen.feeder.dropped_visits() == 1
 }
+
+test "a long nap at the edge of the range doesn't push Miso's meal off the list" {
+  set_time_limit(120s)
+  var kitchen = Kitchen {}
+  kitchen.run(10s)
+  kitchen.run(90s, [Cat { tag: miso }])
+  kitchen.run(100s)
+  kitchen.run(8h, [Cat { tag: bandit, distance_mm: 158 }])
+  expect kitchen.feeder.visits().size == 256 and kitchen.feeder.dropped_visits() > 0
+  expect kitchen.feeder.visits()[0].cat == miso
+}
+
+test "visits at a shut lid are dropped first, while they're at least half of the list" {
+  var kitchen = Kitchen { feeder: Feeder.new([miso], max_visits: 4) }, lists = List<List<Int>>()
+  for number in 1..=8 {
+    kitchen.run(number * 1m - kitchen.board.now)
+    kitchen.run(10s, [Cat { tag: if number == 1 or number >= 6 { miso } else { bandit } }])
+    lists.push(kitchen.feeder.visits().map(visit => visit.arrived / 1m))
+  }
+
+  expect lists[4..] == [[1, 3, 4, 5], [1, 4, 5, 6], [1, 5, 6, 7], [5, 6, 7, 8]]
+  expect kitchen.feeder.dropped_visits() == 4
+}
