@@ -70,6 +70,9 @@ pub type Feeder {
     }
   }
 
+  // Nor can one drop any of the latest 128 visits that found the lid open, in a list of 256.
+  claim every pub method { @log.keeps_latest_meals_of(old @log) }
+
   // Nor can one make up a read, or forget that a read or the motor is running.
   claim every pub method {
     Reader.step called
