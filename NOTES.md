@@ -26,6 +26,7 @@
 12. Checking the bowl never keeps a due cat from her food, and never opens the lid.
 13. A sighting at a jammed lid adds no eating time, to any count or any visit.
 14. Setting the clock back into a cat's last meal doesn't renew its allowance.
+15. In a list of 256, the latest 128 visits that found the lid open are never dropped.
 
 ## Other rules
 ### The clock and the plans
@@ -116,7 +117,9 @@
 - A visit says that its cat is allowed if she was due at any of its sightings.
 - Every visit, even a thief's, gives the eating time between its own sightings.
 - A read that's collected over three seconds late doesn't move the lid, but still counts for a visit.
-- A full list drops its oldest visit even if that's still going on, and the cat then starts a new one.
+- When a new visit needs room, and at least half of the visits in the full list never found the lid
+  open, the oldest of those is dropped. Otherwise the oldest of all is. That goes even for a visit
+  that's still going on, and its cat then starts a new one.
 - Visits are kept in memory, and are timed from start-up, whatever the clock says.
 
 ### Bowl checks

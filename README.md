@@ -37,7 +37,7 @@ For a board of your own, provide the `Antenna` and `Motor` ports in hardware.ste
 | `check_bowl()` | Asks for a probe at each of the 64 capacitor settings, on top of the antenna's usual work. That's finished within two seconds of the next step, if steps come when the driver asks for them. Asking before it has finished does nothing more. |
 | `bowl_report()` | Gives the `BowlReport` of the latest finished check, or none: its `levels` by setting, its `best_setting`, and when it `finished` (since start-up). The best setting has the highest level, and is the lowest of any that tie. |
 | `visits()` | Lists each cat that was read twice within three seconds, allowed or not: when she came and was last seen (since start-up, and not by the clock), whether she was due, whether the lid was open, and her eating time. |
-| `dropped_visits()` | Counts the oldest visits, which were dropped to stay within `max_visits`. |
+| `dropped_visits()` | Counts the visits that were dropped to stay within `max_visits`. If at least half of a full list never found the lid open, the oldest of those goes, and otherwise the oldest of all. |
 | `last_blocked()` | Says when the lid last met resistance. |
 
 A `Meal` comes every day. It's on from its `start` until just before its `end`, may cross midnight, and lasts all day if the two are equal. `set_plan` and `set_clock` fail with a `Refusal`, and change nothing, if meals overlap (`:overlap`), an allowance is zero or less (`:no_allowance`), or a time is outside the day (`:outside_day`). Midnight is `0s`, and never `24h`.
@@ -127,7 +127,8 @@ The antenna works in *rounds*, up to four a second. A round may start one *read*
 - Each sighting extends its cat's latest visit, if she was seen in the last ten seconds, and otherwise starts one. Nothing else adds to the list.
 - The visits are in order of arrival. Each says whether its cat was due at any of its sightings, and whether any of them found the lid open, even partly. It adds up the eating time of each sighting after its first.
 - Only a step changes the list, so giving a plan or setting the clock never loses or alters a visit.
-- A visit only leaves the list when it's the oldest and a new one needs its room, and then `dropped_visits()` counts it.
+- A visit only leaves the list when a new one needs its room, and then `dropped_visits()` counts it. It's the oldest that never found the lid open, if at least half of the full list didn't, and otherwise the oldest of all.
+- So the latest visits that found the lid open are never dropped, up to half of `max_visits`, rounded down. That's 128 in a list of 256.
 
 **The bowl check**
 - Only `check_bowl()` starts one, and that does nothing while one is waiting or under way. A new driver has no check and no report.

@@ -105,7 +105,7 @@ claim never uses Antenna except [Feeder.step]
 claim never uses Motor except [Feeder.step]
 
 // The `allowed` cats may eat at any time, and all others have no meals, until they're given plans.
-// Only the latest `max_visits` visits are kept. The new driver may take over a board from another
+// At most `max_visits` visits are kept. The new driver may take over a board from another
 // at any time.
 pub fn Feeder.new(take allowed: List<Identity>, max_visits: Capacity = 256) -> Feeder {
   claim result.schedule.is_new(old allowed) and result.last_step == 0s
@@ -405,7 +405,7 @@ pub fn Feeder.bowl_report(self) -> BowlReport? { @bowl_check.report }
 // that's still going on is included.
 pub fn Feeder.visits(self) -> [Visit] { @log.visits }
 
-// How many older visits have been dropped to make room.
+// How many visits have been dropped to make room.
 pub fn Feeder.dropped_visits(self) -> Size { @log.dropped }
 
 // When the lid last met resistance, so that the owner can be told of one that keeps jamming.

@@ -56,6 +56,15 @@ pub fn Schedule.advance(edit self, span: Duration) {
 pub fn Schedule.count(edit self, cat: Identity, eating_time: Duration) {
   proved require eating_time >= 0s
 
+  // After `advance`, this completes a step with a sighting. With no eating time, it's as if there
+  // had been none.
+  claim every earlier: Schedule, span: Duration {
+    if (old self).follows(earlier, span, none, 0s) {
+      @follows(earlier, span, cat, eating_time)
+        and (eating_time > 0s or @follows(earlier, span, none, 0s))
+    }
+  }
+
   if edit @diets.get(cat) is some(diet) { diet.count(@time, eating_time) }
 }
 
@@ -120,6 +129,7 @@ pub spec fn Schedule.follows(
   sighted: Identity?,
   eating_time: Duration,
 ) -> Bool {
+  opaque
   if span < 0s { return false }
   reached = later(earlier.time, span)
   jump = if @time >= reached { @time - reached } else { @time + 24h - reached }

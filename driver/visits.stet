@@ -22,7 +22,7 @@ pub data Visit {
   eating_time: Duration,
 }
 
-// `visits` are in order of arrival. `dropped` counts the older ones that there was no room for.
+// `visits` are in order of arrival. `dropped` counts the ones that there was no room for.
 pub type VisitLog {
   pub readonly capacity: Capacity,
   pub readonly visits: List<Visit> = [],
@@ -75,7 +75,7 @@ pub fn VisitLog.record(
   }
 
   if @visits.size == @capacity {
-    _ = @visits.remove(0)
+    _ = @visits.remove(first_to_go(@visits))
     @dropped += 1
   }
 
@@ -89,11 +89,19 @@ pub fn VisitLog.record(
   })
 }
 
+// A cat who naps at the edge of the range makes hundreds of visits at a shut lid. So while such
+// visits are half of the list or more, they go first.
+fn first_to_go(visits: [Visit]) -> Size {
+  at_shut_lid = visits.count(visit => not visit.found_lid_open)
+  oldest_of_those = visits.find_where(visit => not visit.found_lid_open)
+  if oldest_of_those is some(index) and 2 * at_shut_lid >= visits.size { index } else { 0 }
+}
+
 // The claims are written in these terms, which share no code or constants with the above.
 
 // Whether this is `earlier` with one more sighting, which is written as a visit of no length. It
 // either extends the cat's current visit or is added at the end, and nothing else changes, except
-// that a full list loses its oldest visit and counts it.
+// that a full list loses one visit and counts it.
 pub spec fn VisitLog.follows(self, earlier: VisitLog, sighting: Visit) -> Bool {
   visits = earlier.visits
   started = Visit { ..sighting, eating_time: 0s }
@@ -108,7 +116,9 @@ pub spec fn VisitLog.follows(self, earlier: VisitLog, sighting: Visit) -> Bool {
           }
       }
     } else if visits.size == earlier.capacity {
-      @dropped == earlier.dropped + 1 and @visits == visits[1..] + [started]
+      @dropped == earlier.dropped + 1 and any at in 0..visits.size {
+        is_first_to_go(visits, at) and @visits == visits[..at] + visits[at + 1..] + [started]
+      }
     } else {
       @dropped == earlier.dropped and @visits == visits + [started]
     }
@@ -117,6 +127,7 @@ pub spec fn VisitLog.follows(self, earlier: VisitLog, sighting: Visit) -> Bool {
 // Whether this still has the latest of the visits in `earlier` that found the lid open, up to half
 // of its capacity.
 pub spec fn VisitLog.keeps_latest_meals_of(self, earlier: VisitLog) -> Bool {
+  opaque
   every at, meal in earlier.visits {
     not meal.found_lid_open
       or earlier.visits[at + 1..].count(later => later.found_lid_open) >= earlier.capacity / 2
@@ -124,6 +135,15 @@ pub spec fn VisitLog.keeps_latest_meals_of(self, earlier: VisitLog) -> Bool {
         visit.cat == meal.cat and visit.arrived == meal.arrived and visit.found_lid_open
       }
   }
+}
+
+// Whether `visits[at]` is the oldest that never found the lid open, if at least half didn't, or
+// else the oldest of all.
+spec fn is_first_to_go(visits: [Visit], at: Int) -> Bool {
+  if 2 * visits.count(visit => visit.found_lid_open) > visits.size { return at == 0 }
+  0 <= at < visits.size
+    and not visits[at].found_lid_open
+    and every older in 0..at { visits[older].found_lid_open }
 }
 
 // Whether `visits[at]` is the sighted cat's latest visit, and she was seen within ten seconds.

@@ -36,6 +36,24 @@ test "a full list drops its oldest visit, and counts it" {
   expect log.spans() == [(miso, 3m, 3m), (miso, 4m, 4m)] and log.dropped == 2
 }
 
+test "in a list of 256, the latest 128 visits at an open lid outlast any number at a shut one" {
+  var log = VisitLog(256)
+  for number in 0..1300 { log.record(miso, true, number * 1m, number < 300, 0s) }
+  meals = log.visits.filter(visit => visit.found_lid_open)
+  expect meals.map(visit => visit.arrived / 1m) == List.filled_by(128, at => 172 + at)
+  expect log.visits.size == 256 and log.dropped == 1300 - 256
+}
+
+test "in a list of odd size, the visits at a shut lid only go first if they're more than half" {
+  (is_second_open, kept) = each((true, 2m), (false, 1m))
+  var log = VisitLog(3)
+  for (at, is_lid_open) in [(1m, true), (2m, is_second_open), (3m, false), (4m, false)] {
+    log.record(miso, true, at, is_lid_open, 0s)
+  }
+
+  expect log.visits.map(visit => visit.arrived) == [kept, 3m, 4m]
+}
+
 test "the visits that are left stay in order" {
   log = log_of([(miso, 1m), (miso, 2m), (bandit, 3m), (miso, 4m), (bandit, 5m)], capacity: 4)
   expect log.visits.map(visit => visit.arrived) == [2m, 3m, 4m, 5m] and log.dropped == 1
