@@ -68,14 +68,19 @@ A `Meal` comes every day. It's on from its `start` until just before its `end`, 
 - **So can the clock, or a plan with no meal on.** If you set the clock back to before a meal's start, the meal starts again when the clock gets there. Only her last meal's count is kept, so going back into an earlier meal can feed her again too. Setting it forward by under twelve hours starts any meal that it passes, and any other setting counts as backward. A new plan only keeps her count if one of its meals is on, so a spell of `:any_time` clears it.
 - **Eating time is time at an open lid.** The feeder can't tell whether she's eating, so it counts even if the lid is only ajar, or was opened for someone else.
 - **A lid that jams when it's nearly open feeds her uncounted.** The feeder can't tell how far a jammed lid has opened, so none of that time is eating time. Her visit still says that she found the lid open, and `last_blocked()` shows the jam.
+- **A nap nearby uses her allowance.** If she lies within range while she's due, the lid opens and the time counts. Four minutes at 140 mm use up a three-minute meal, and she's kept out when she comes back to eat.
+- **A thief beside Miso isn't listed.** If she's a little nearer than he is, her tag drowns his out. The lid stays open for her, and the visits show no sign of him.
 - **A thief can work the lid open.** A lid that's pried from shut is *forced*. If it closes on a claw, it backs away for 200 ms, which is about a fifth of its travel on the simulator, and tries again after a pause. A thief who follows the lid up gains that much at each try, and has it fully open on the fifth, within 15 seconds. Any other lid backs away fully, since a head may be under it. That includes one that was pried fully open, or before a restart.
 - **Two cats that are equally near can shut each other out,** even if both are due. Their tags drown each other out, and a signal that can't be read doesn't hold the lid open. So it closes, even in the middle of a meal, and stays shut until one of them moves.
 - **A crumb under the lid after a meal is treated like a head.** The lid keeps backing away fully and trying again, which leaves the food uncovered most of the time. To notice it, have your program watch `last_blocked()`, which stays within the last few seconds until the crumb is cleared.
 - **A hold doesn't know whose hand it is.** Once the lid is lifted, or has opened for a cat, it stays open for anyone until the hold is over. A lid that's pried during a hold isn't forced. So call `end_hold()` when you're done. A lid that's already closing when you ask goes on closing.
+- **Late steps or slow probes can keep her from her food.** Sleep just until the time that `step` returns. A program that sleeps for a second after each step lists her, but never opens the lid. Probes that take longer than hardware.stet says cut each read short, and if they take 1.5 ms more, she isn't read at all.
+- **Noisy probes drain the batteries,** with no warning, since noise looks like movement. An idle antenna is on for 0.25% of the time with noise of up to ±2, but for about 3% with ±4 and 9% with ±5.
+- **An odd bowl can take a minute to tune to.** After a restart or a change of bowl, she may have to wait that long if its peak is very narrow, or it has two. It can take longer if late steps put the driver's rounds over 900 ms apart.
 - **Bowls are best compared with nobody near.** A check measures whatever is there, animals included, and on the simulator a cat at the bowl takes about a tenth off the best level. It's spread over about a second, so leave the bowl alone until the report's `finished` time changes. The higher a bowl's best level, the further off a tag can be read. Each level is one probe, so a difference of a few is only noise.
 
 ## How it works
-Four times a second, a 200 µs probe measures the antenna's voltage. If that has changed, the driver climbs through the 64 capacitor settings to the new peak, and then reads for 35 ms. A read holds two frames of the tag's signal, which tag.stet describes: a sync mark, a 32-bit identity and a 24-bit CRC. The decoder lays the two frames over each other, so that jitter and false pulses are outvoted, and takes about a microsecond on a desktop processor. The heap only holds the visits, the plans, and the cats that were lately at an open lid. Each step looks through all the meals, which takes about 6 µs for one every minute of the day.
+Four times a second, a 200 µs probe measures the antenna's voltage. If that has changed, the driver climbs through the 64 capacitor settings to the new peak, and then reads for 35 ms. A read holds two frames of the tag's signal, which tag.stet describes: a sync mark, a 32-bit identity and a 24-bit CRC. The decoder lays the two frames over each other, so that jitter and false pulses are outvoted, and takes about a microsecond on a desktop processor. The heap only holds the visits, the plans, and the cats that were lately at an open lid. Each step looks through all the meals, which takes about 6 µs for one every minute of the day. The step that takes in a new plan compares it with the old, which takes about 2 ms for that many.
 
 A climb can miss a narrow peak, or stay on the lower of two. So every other round adds one probe for a *survey*, which goes through all the settings in 32 seconds and keeps the latest level of each. A climb starts from the survey's best setting, if a fresh probe shows that it's higher than the one in use. So within a minute, the antenna is tuned to the best setting of any bowl.
 
