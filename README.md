@@ -141,7 +141,7 @@ The antenna works in *rounds*, up to four a second. A round may start one *read*
 - Each level in a report is what a probe gave just after tuning to its setting, during that one check. The best setting has the highest level, and is the lowest of any that tie.
 - The driver's report only changes at the step that finishes a check, and has that step's time. That `bowl_report()` hands it over unchanged is only tested.
 - A batch of its probes never runs during a read, and comes after the step has seen to the lid. It leaves the antenna on the setting that tuning last found. Its levels don't count as movement.
-- All that's proved above holds during a check too. So a check never opens the lid, and takes away no read, nor any opening that the reads call for.
+- All that's proved above holds during a check too. So a check never opens the lid, and takes away no read that those rules call for, nor any opening that the reads call for.
 
 **The rest**
 - The CRC is the remainder of a long division, and it guards every identity equally well against wrong bits. How well is only tested.
@@ -157,7 +157,7 @@ The antenna works in *rounds*, up to four a second. A round may start one *read*
 - That a minute after any change of bowl, each read is on a highest setting and a cat is noticed at once. Generated shapes check that, with bowl checks, an open lid and noise of up to ±2, which may cost up to 8 levels.
 - That all this adds up: an allowed cat is fed, the lid shuts after her, and the visits say who really came. Generated households check that against where the cats and the lid really are, with two allowed cats, a thief, obstacles, prying, holds, bowl checks, a slipping clutch and restarts. Those cats may eat at any time.
 - That the rules on meals add up over many steps. Generated nights, with new plans, clock settings, weights on the lid, stalls and restarts, check the lid, the visits and the time left against a plain model. They have one cat at a time, nothing under the lid, and no holds.
-- That a bowl check is finished within two seconds, that an idle feeder stays idle after one, and that checks, even one after another, leave the times of the steps, the reads, the lid's moves and the visits just as they'd have been.
+- That a bowl check is finished within two seconds, that an idle feeder stays idle after one, and that checks, even one after another, leave the times of the steps, the reads, the lid's moves and the visits just as they'd have been. That's with the simulator's bowls. With an odd one, a check can change when its peak is found.
 - How far 200 ms takes the lid, and so how much a thief gains at each try.
 - That noise isn't taken for movement, so that an idle antenna is on for about 0.25% of the time, and for under 3% while a cat waits for her meal.
 
