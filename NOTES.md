@@ -1,11 +1,5 @@
 # Notes
 
-## Open questions about the spec
-- Should setting the clock back keep the count of any meal but the last? Only the last is kept, and
-  a meal becomes the last as soon as the clock reaches its start, even if a stall or a setting goes
-  right past it. So with meals of 07:00 to 08:00 and 08:00 to 09:00, going back from 08:00:01 to
-  07:59:55 carries the second's count into the first, and she's due again.
-
 ## Rules that must always hold
 1. The lid only starts opening after two valid reads of exactly the same identity, for a cat who's
    due when the second is collected, or to back away from something that it was closing on.
@@ -57,6 +51,8 @@
 - If the clock is set back into the last of her meals that was on, her count is what it was when that
   meal was last on, unless her plan has changed since, even if it has changed back. Giving her the
   same meals again, in any order, isn't a change.
+- Only the last meal's count is kept, and a meal becomes the last as soon as the clock reaches its
+  start, even if a stall or a setting goes right past it.
 - A meal can start more than once a day. A clock that's set back to before its start, as at the end
   of summer time, reaches that start again, which renews the allowance.
 - A new plan keeps her count only if one of its meals is on, and *any time* has no meals. So a cat
