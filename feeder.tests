@@ -1,11 +1,6 @@
 import ./hardware { Motion }
 import ./simulator { Board, Cat, Obstacle, Percent, plastic_bowl, steel_bowl }
-
-const miso = Identity { number: 0x0ca7_f00d }
-const tofu = Identity { number: 0x70f0_0001 }
-
-// This is one bit away from Miso's, and isn't allowed.
-const bandit = Identity { number: 0x0ca7_f00c }
+import ./tests/cats { bandit, miso, tofu }
 
 type Kitchen { feeder: Feeder = Feeder.new([miso]), board: Board = Board.new() }
 

@@ -1,7 +1,6 @@
 import ./driver/decoder
 import ./driver/tuner
-
-const miso = Identity { number: 0x0ca7_f00d }
+import ./tests/cats { miso }
 
 // Makes 20 reads, and returns how many of them found Miso.
 fn Board.count_reads(edit self) -> Int {

@@ -1,4 +1,4 @@
-const miso = Identity { number: 0x0ca7_f00d }
+import ./tests/cats { miso }
 
 expect "{miso}" == "0ca7f00d"
 

@@ -1,4 +1,4 @@
-const miso = Identity { number: 0x0ca7_f00d }
+import ../tests/cats { miso }
 
 type FrameTime = Int where 0 <= it < frame_micros
 type PayloadBit = Int where 0 <= it < payload_bits

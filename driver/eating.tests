@@ -1,5 +1,4 @@
-const miso = Identity { number: 0x0ca7_f00d }
-const bandit = Identity { number: 0x0ca7_f00c }
+import ../tests/cats { bandit, miso }
 
 // The eating time at each sighting, which is a cat, a time and whether she could eat.
 fn times(sightings: [(Identity, Duration, Bool)]) -> List<Duration> {

@@ -1,8 +1,4 @@
-const miso = Identity { number: 0x0ca7_f00d }
-const tofu = Identity { number: 0x70f0_0001 }
-
-// This is one bit away from Miso's, and isn't allowed.
-const bandit = Identity { number: 0x0ca7_f00c }
+import ../tests/cats { bandit, miso, tofu }
 
 // Each letter is a read: a cat's initial, or a dot for nobody. Miso and Tofu are due, except that M
 // is Miso when she isn't, and E is Miso when she may be eating. Each letter of the result is what

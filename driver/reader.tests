@@ -1,6 +1,5 @@
 import ../simulator { Board, Cat, steel_bowl }
-
-const miso = Identity { number: 0x0ca7_f00d }
+import ../tests/cats { miso }
 
 type Bench { reader: Reader = Reader.new(), board: Board = Board.new() }
 

@@ -1,8 +1,5 @@
 import ./plan { Meal }
-
-const miso = Identity { number: 0x0ca7_f00d }
-const tofu = Identity { number: 0x70f0_0001 }
-const bandit = Identity { number: 0x0ca7_f00c }
+import ../tests/cats { bandit, miso, tofu }
 
 // Each meal has an allowance of a minute.
 fn meals(spans: [(Duration, Duration)]) -> Plan {

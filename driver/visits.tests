@@ -1,5 +1,4 @@
-const miso = Identity { number: 0x0ca7_f00d }
-const bandit = Identity { number: 0x0ca7_f00c }
+import ../tests/cats { bandit, miso }
 
 fn log_of(sightings: [(Identity, Duration)], capacity: Capacity = 9) -> VisitLog {
   var log = VisitLog(capacity)

@@ -1,9 +1,5 @@
 import ../driver/decoder { decode }
-
-const miso = Identity { number: 0x0ca7_f00d }
-
-// This is one bit away from Miso's.
-const bandit = Identity { number: 0x0ca7_f00c }
+import ../tests/cats { bandit, miso }
 
 // Makes 200 captures, and returns the identities that were decoded from them.
 fn valid_reads(signals: [Signal]) -> List<Identity> {

@@ -3,9 +3,7 @@
 import feeder { BowlReport, Feeder, Identity, Visit }
 import ../hardware { Antenna, Level, Motion, Motor, Setting, max_edges, read_time }
 import ../simulator { Board, Bowl, Cat, plastic_bowl, steel_bowl }
-
-const miso = Identity { number: 0x0ca7_f00d }
-const bandit = Identity { number: 0x0ca7_f00c }
+import ./cats { bandit, miso }
 
 type Kitchen {
   driver: Feeder = Feeder.new([miso]),

@@ -6,13 +6,12 @@
 import feeder { Feeder, Identity, Meal, Plan, TimeLeft, Visit }
 import ../hardware { Antenna, Motor, probe_time, read_time }
 import ../simulator { Board, Cat, Obstacle, Percent }
+import ./cats
 
-table Pet | number: u32 {
-  miso    | 0x0ca7_f00d
-  tofu    | 0x70f0_0001
+table Pet | tag: Identity {
+  miso    | cats.miso
+  tofu    | cats.tofu
 }
-
-fn Pet.tag(self) -> Identity { Identity { number: @number } }
 
 // A time of day, in threes of seconds from just before midnight.
 type Mark = Int where 0 <= it < 8
@@ -165,7 +164,7 @@ fn Model.sight(edit self, pet: Pet, at: Duration) {
   record.last_sighting = Sighting { at, is_lid_open: @is_lid_open, is_lid_jammed: @is_lid_jammed }
   if gap > 10s {
     @visits.push(Visit {
-      cat: pet.tag(),
+      cat: pet.tag,
       is_allowed: false,
       arrived: at,
       last_seen: at,
@@ -174,7 +173,7 @@ fn Model.sight(edit self, pet: Pet, at: Duration) {
     })
   }
 
-  edit visit = @visits.last_where(visit => visit.cat == pet.tag()) else panic("she has a visit")
+  edit visit = @visits.last_where(visit => visit.cat == pet.tag) else panic("she has a visit")
   visit.last_seen = at
   if record.left(@clock) != :nothing { visit.is_allowed = true }
   if @is_lid_open { visit.found_lid_open = true }
@@ -183,7 +182,7 @@ fn Model.sight(edit self, pet: Pet, at: Duration) {
 
 type Night {
   board: Board = Board.new(),
-  driver: Feeder = Feeder.new([Pet.tofu.tag()]),
+  driver: Feeder = Feeder.new([Pet.tofu.tag]),
   model: Model = Model {},
 
   // The read that's running: who was there, and when it began.
@@ -213,14 +212,14 @@ fn Night.play(edit self, event: Event) {
 
     // Miso is given a meal that isn't on, in case she's at the open lid.
     :restart => {
-      (@driver, @model, @read) = (Feeder.new([Pet.tofu.tag()]), Model {}, none)
+      (@driver, @model, @read) = (Feeder.new([Pet.tofu.tag]), Model {}, none)
       @play(:one_meal(:miso, 0, 1, 2))
     }
   }
 
   expect @driver.visits() == @model.visits
   for pet in Pet.all {
-    expect @driver.time_left(pet.tag()) == @model.records[Int(pet)].left(@model.clock)
+    expect @driver.time_left(pet.tag) == @model.records[Int(pet)].left(@model.clock)
   }
 }
 
@@ -229,12 +228,12 @@ fn meal(start: Mark, end: Mark, seconds: Seconds) -> Meal {
 }
 
 fn Night.set_plan(edit self, pet: Pet, plan: Plan) {
-  @driver.set_plan(pet.tag(), plan)
+  @driver.set_plan(pet.tag, plan)
   @model.records[Int(pet)].next_plan = plan
 }
 
 fn Night.run(edit self, pet: Pet?, span: Duration) {
-  @board.cats = if pet is some(cat) { [Cat { tag: cat.tag() }] } else { [] }
+  @board.cats = if pet is some(cat) { [Cat { tag: cat.tag }] } else { [] }
   end = @board.now + span
   while @board.now < end { @board.wait_until(min(@step(pet), end)) }
 }

@@ -4,10 +4,7 @@
 import feeder { BowlReport, Feeder, Identity, Visit }
 import ../hardware { Antenna, Motion, Motor, Setting, read_time }
 import ../simulator { Board, Bowl, Cat, Obstacle, Percent }
-
-const miso = Identity { number: 0x0ca7_f00d }
-const tofu = Identity { number: 0x70f0_0001 }
-const bandit = Identity { number: 0x0ca7_f00c }
+import ./cats { bandit, miso, tofu }
 
 table Spot | distance_mm: Size {
   away     | 3000
@@ -29,7 +26,7 @@ data Scene {
   checks_bowl: Bool = false,
   dieter: Spot = :away,
   is_tofu: Bool = false,
-  bandit: Spot = :away,
+  thief: Spot = :away,
   best_setting: Setting = 20,
   lid_lifted_to: Percent? = none,
   head_under_lid: Percent? = none,
@@ -42,12 +39,12 @@ fn Scene.dieter_tag(self) -> Identity {
 }
 
 fn Scene.is_near(self, cat: Identity) -> Bool {
-  (cat == @dieter_tag() and @dieter != :away) or (cat == bandit and @bandit != :away)
+  (cat == @dieter_tag() and @dieter != :away) or (cat == bandit and @thief != :away)
 }
 
 // The cat that has the bowl to herself, whose tag every read should find.
 fn Scene.sole_eater(self) -> Identity? {
-  match (@dieter == :eating, @bandit == :eating) {
+  match (@dieter == :eating, @thief == :eating) {
     (true, false) => @dieter_tag()
     (false, true) => bandit
     else => none
@@ -58,7 +55,7 @@ fn Scene.set_up(self, edit board: Board) {
   board.bowl = Bowl { best_setting: @best_setting, best_level: 800 }
   board.cats = [
     Cat { tag: @dieter_tag(), distance_mm: @dieter.distance_mm },
-    Cat { tag: bandit, distance_mm: @bandit.distance_mm },
+    Cat { tag: bandit, distance_mm: @thief.distance_mm },
   ]
 }
 
@@ -243,7 +240,7 @@ fn Household.live_through(edit self, scenes: [Scene]) {
 
   for (scene, is_fed) in [
     (Scene { dieter: :eating }, true),
-    (Scene { bandit: :eating }, false),
+    (Scene { thief: :eating }, false),
     (Scene { dieter: :eating, is_tofu: true }, true),
   ] {
     for _ in 0..2 { @play(Scene {}) }
@@ -283,7 +280,7 @@ test "nor does one that begins with the thief prying the lid, and staying under 
   seed: u8,
 ) {
   var home = Household { board: Board(seed), is_clutch_slipping }
-  home.play(Scene { bandit: :eating })
-  home.play(Scene { bandit: :eating, lid_lifted_to: gap, head_under_lid: gap })
+  home.play(Scene { thief: :eating })
+  home.play(Scene { thief: :eating, lid_lifted_to: gap, head_under_lid: gap })
   home.live_through(scenes)
 }

@@ -2,10 +2,7 @@
 
 import feeder { Feeder, Identity, Meal, Plan, TimeLeft, Visit }
 import ../simulator { Board, Cat, Obstacle }
-
-const miso = Identity { number: 0x0ca7_f00d }
-const tofu = Identity { number: 0x70f0_0001 }
-const bandit = Identity { number: 0x0ca7_f00c }
+import ./cats { bandit, miso, tofu }
 
 // The time of day that's written as "07:01" or "07:01:30". These helpers take a Text, because a
 // thorough run damages each Str, and would then simulate days on end for a time such as "70".

@@ -5,8 +5,7 @@ import random
 import ../hardware { Antenna, Level, Motor, Setting, max_edges, probe_time, read_time }
 import ../simulation/receiver { Signal }
 import ../simulator { Board }
-
-const miso = Identity { number: 0x0ca7_f00d }
+import ./cats { miso }
 
 type Levels = [Level; 64]
 
