@@ -1,34 +1,19 @@
-import ../hardware { max_edges }
+import ../tests/fake_antenna { FakeAntenna }
 
 const home = 20
 
-type FakeAntenna {
-  curve: [Level; 64] = [0; 64],
-  setting: Setting = home,
-  probed: List<Setting> = [],
+type Bench {
+  check: BowlCheck = BowlCheck.new(),
+  antenna: FakeAntenna = FakeAntenna { setting: home },
 }
-
-FakeAntenna is Antenna {
-  fn tune(edit self, setting: Setting) { @setting = setting }
-
-  fn probe(edit self) -> Level {
-    @probed.push(@setting)
-    @curve[@setting]
-  }
-
-  fn start_read(self) { panic("a check doesn't read") }
-  fn finish_read(self, edit _edges: [u16; max_edges]) -> Size { panic("a check doesn't read") }
-}
-
-type Bench { check: BowlCheck = BowlCheck.new(), antenna: FakeAntenna = FakeAntenna {} }
 
 fn Bench.step(edit self, now: Duration) {
   with Antenna = edit @antenna { @check.step(now, home) }
-  expect @antenna.setting == home
+  expect @antenna.setting == home and @antenna.reads.is_empty()
 }
 
 fn Bench.check_bowl(edit self, curve: [Level; 64]) -> BowlReport {
-  @antenna.curve = curve
+  @antenna.levels = curve
   @check.ask()
   for seconds in 1..=5 { @step(seconds * 1s) }
   @check.report else panic("the check didn't finish")
@@ -37,11 +22,11 @@ fn Bench.check_bowl(edit self, curve: [Level; 64]) -> BowlReport {
 test "nothing is probed until a check is asked for, and then each setting is, once" {
   var bench = Bench {}
   bench.step(0s)
-  expect bench.antenna.probed.is_empty() and bench.check.report is none
+  expect bench.antenna.probes.is_empty() and bench.check.report is none
 
   report = bench.check_bowl([500; 64])
   bench.step(6s)
-  expect bench.antenna.probed == List.filled_by(64, setting => setting)
+  expect bench.antenna.probes == List.filled_by(64, setting => setting)
   expect bench.check.report == report and report.finished == 5s
 }
 
@@ -65,7 +50,7 @@ test "of settings that tie, the lowest is best" {
 test "while a check is under way, asking does nothing and the last report stays" {
   var bench = Bench {}
   earlier = bench.check_bowl([500; 64])
-  bench.antenna = FakeAntenna { curve: [700; 64] }
+  bench.antenna = FakeAntenna { levels: [700; 64], setting: home }
   for seconds in 11..=15 {
     bench.check.ask()
     expect bench.check.report == earlier
@@ -74,5 +59,5 @@ test "while a check is under way, asking does nothing and the last report stays"
 
   bench.step(16s)
   expect bench.check.report == BowlReport { levels: [700; 64], best_setting: 0, finished: 15s }
-  expect bench.antenna.probed.size == 64
+  expect bench.antenna.probes.size == 64
 }

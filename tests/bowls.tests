@@ -1,9 +1,10 @@
 // The owner compares bowls.
 
 import feeder { BowlReport, Feeder, Identity, Visit }
-import ../hardware { Antenna, Level, Motion, Motor, Setting, max_edges, read_time }
+import ../hardware { Antenna, Level, Motion, Motor, Setting, read_time }
 import ../simulator { Board, Bowl, Cat, plastic_bowl, steel_bowl }
 import ./cats { bandit, miso }
+import ./fake_antenna { FakeAntenna }
 
 type Kitchen {
   driver: Feeder = Feeder.new([miso]),
@@ -92,23 +93,13 @@ test "asking three times makes one check, and Miso is fed afterward" {
   expect kitchen.driver.visits().map(visit => visit.cat) == [miso]
 }
 
-// It hears no tags, and has no noise.
-type DeafAntenna { levels: [Level; 64], setting: Setting = 0 }
-
-DeafAntenna is Antenna {
-  fn tune(edit self, setting: Setting) { @setting = setting }
-  fn probe(self) -> Level { @levels[@setting] }
-  fn start_read(self) {}
-  fn finish_read(self, edit _edges: [u16; max_edges]) -> Size { 0 }
-}
-
 test "the report has just what the board gave, and the lowest of the best settings" {
   (last_level, best_setting) = each((500, 12), (801, 63))
   var levels: [Level; 64] = [500; 64]
   (levels[12], levels[40], levels[63]) = (800, 800, last_level)
 
   var driver = Feeder.new([miso]), now = 0s
-  with Antenna = (DeafAntenna { levels }), Motor = Board.new() {
+  with Antenna = (FakeAntenna { levels }), Motor = Board.new() {
     while now < 10s { now = min(driver.step(now), 10s) }
     driver.check_bowl()
     while now < 13s { now = driver.step(now) }

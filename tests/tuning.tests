@@ -1,13 +1,10 @@
 // Bowls that the simulator doesn't have, on an antenna whose levels may have any shape.
 
-import feeder { Feeder, Identity }
-import random
-import ../hardware { Antenna, Level, Motor, Setting, max_edges, probe_time, read_time }
-import ../simulation/receiver { Signal }
+import feeder { Feeder }
+import ../hardware { Antenna, Level, Motor, Setting }
 import ../simulator { Board }
 import ./cats { miso }
-
-type Levels = [Level; 64]
+import ./fake_antenna { FakeAntenna, Levels, Noise }
 
 // The levels fall by 140 for each setting away from a peak, but never under 100.
 fn peaks(tops: [(Setting, Level)]) -> Levels {
@@ -21,57 +18,11 @@ fn peaks(tops: [(Setting, Level)]) -> Levels {
   levels
 }
 
-type Noise = Int where 0 <= it <= 2
-
-// Miso takes a tenth off every level, and a read hears her if the level at its setting is 500 or
-// more. `reads` has the setting of each.
-type ShapedAntenna {
-  levels: Levels,
-  noise: Noise = 0,
-  is_miso_there: Bool = false,
-  setting: Setting = 0,
-  reads: List<Setting> = [],
-  is_reading: Bool = false,
-  time_on: Duration = 0s,
-  rng: random.Rng = random.new(0),
-}
-
-fn ShapedAntenna.level(self) -> Level {
-  if @is_miso_there { @levels[@setting] * 9 / 10 } else { @levels[@setting] }
-}
-
-ShapedAntenna is Antenna {
-  fn tune(edit self, setting: Setting) {
-    if @is_reading { panic("the antenna was tuned during a read") }
-    @setting = setting
-  }
-
-  fn probe(edit self) -> Level {
-    if @is_reading { panic("the antenna was probed during a read") }
-    @time_on += probe_time
-
-    // The converter has no readings beyond its ends.
-    (@level() + @rng.between(-@noise, @noise)).clamp(0, 1023)
-  }
-
-  fn start_read(edit self) {
-    @is_reading = true
-    @time_on += read_time
-    @reads.push(@setting)
-  }
-
-  fn finish_read(edit self, edit edges: [u16; max_edges]) -> Size {
-    @is_reading = false
-    if not @is_miso_there or @level() < 500 { return 0 }
-    receiver.capture([Signal { sender: miso, strength: 10.0 }], edit @rng, edit edges)
-  }
-}
-
 // The board is only there for its lid and its clock. From `checks_from` on, the owner asks for one
 // bowl check after another. While she `holds_lid_open`, every round reads. Each step comes
 // `lateness` after the time that the driver asked for.
 type Kitchen {
-  antenna: ShapedAntenna,
+  antenna: FakeAntenna,
   board: Board = Board.new(),
   driver: Feeder = Feeder.new([miso]),
   checks_from: Duration? = none,
@@ -79,10 +30,11 @@ type Kitchen {
   lateness: Duration = 0s,
 }
 
-fn Kitchen.new(levels: Levels) -> Kitchen { Kitchen { antenna: ShapedAntenna { levels } } }
+fn Kitchen.new(levels: Levels) -> Kitchen { Kitchen { antenna: FakeAntenna { levels } } }
 
 // Returns the settings of the reads that began meanwhile.
 fn Kitchen.run_until(edit self, end: Duration) -> List<Setting> {
+  earlier_reads = @antenna.reads.size
   while @board.now < end {
     now = @board.now
     if @checks_from is some(start) and now >= start { @driver.check_bowl() }
@@ -95,7 +47,7 @@ fn Kitchen.run_until(edit self, end: Duration) -> List<Setting> {
     @board.wait_until(min(wake_time + @lateness, end))
   }
 
-  replace(edit @antenna.reads, [])
+  copy @antenna.reads[earlier_reads..]
 }
 
 // Miso comes ten seconds from now, and stays for five.
@@ -104,7 +56,7 @@ fn Kitchen.expect_miso_fed_at(edit self, best_setting: Setting) {
   var reads = @run_until(comes)
   expect @board.lid.position() == :shut
 
-  @antenna.is_miso_there = true
+  @antenna.cat = miso
   reads += @run_until(comes + 2s)
   expect @board.lid.position() != :shut
   reads += @run_until(comes + 5s)
@@ -135,7 +87,7 @@ test "she's fed at the higher of two peaks, though the antenna was tuned to the 
 test "if she never comes, the antenna is on for under 0.3% of that hour" {
   var kitchen = kitchen_with_second_peak()
   _ = kitchen.run_until(1h)
-  expect kitchen.antenna.time_on < 1h * 3 / 1000
+  expect kitchen.antenna.time_on() < 1h * 3 / 1000
 }
 
 test "late steps still find the peak in a minute, so long as rounds are under 900 ms apart" {
@@ -153,7 +105,7 @@ test "a cat who came unnoticed is let in as soon as the peak is found" {
   levels[50] = 800
   var kitchen = Kitchen.new(levels)
   _ = kitchen.run_until(5s)
-  kitchen.antenna.is_miso_there = true
+  kitchen.antenna.cat = miso
 
   // The survey gets there at 25.5 s, and a check sooner. No other read is due until 32 s.
   (checks_from, fed_by) = each<(Duration?, Duration)>((none, 26s), (10s, 12s))
@@ -202,7 +154,7 @@ test "a minute after any change of bowl, reads are on its best setting and Miso 
 ) {
   (changes, levels) = (changes_ms * 1ms, shape.levels())
   var kitchen = Kitchen {
-    antenna: ShapedAntenna { levels: earlier.levels(), noise },
+    antenna: FakeAntenna { levels: earlier.levels(), noise },
     checks_from: checks_ms.map(ms => changes + ms * 1ms),
     holds_lid_open,
   }
@@ -216,7 +168,7 @@ test "a minute after any change of bowl, reads are on its best setting and Miso 
   good_enough = (try levels.max()) - 4 * noise
   expect kitchen.run_until(comes).all(setting => levels[setting] >= good_enough)
 
-  kitchen.antenna.is_miso_there = true
+  kitchen.antenna.cat = miso
   _ = kitchen.run_until(comes + 600ms)
   expect kitchen.board.lid.position() != :shut and kitchen.driver.visits().size == 1
   expect (kitchen.driver.bowl_report() is none) or checks_ms is not none
@@ -226,9 +178,9 @@ test "whatever the bowl, an idle antenna is on for under 0.3% of the time" (
   shape: Shape,
   noise: Noise,
 ) {
-  var kitchen = Kitchen { antenna: ShapedAntenna { levels: shape.levels(), noise } }
+  var kitchen = Kitchen { antenna: FakeAntenna { levels: shape.levels(), noise } }
   _ = kitchen.run_until(1m)
-  before = kitchen.antenna.time_on
+  before = kitchen.antenna.time_on()
   _ = kitchen.run_until(6m)
-  expect kitchen.antenna.time_on - before < 5m * 3 / 1000
+  expect kitchen.antenna.time_on() - before < 5m * 3 / 1000
 }
