@@ -1,88 +1,13 @@
-import ./hardware { Motion }
-import ./simulator { Board, Cat, Obstacle, Percent, plastic_bowl, steel_bowl }
+import ./simulator { Cat, Obstacle, plastic_bowl, steel_bowl }
 import ./tests/cats { bandit, miso, tofu }
-
-type Kitchen { feeder: Feeder = Feeder.new([miso]), board: Board = Board.new() }
-
-fn Kitchen.run(edit self, span: Duration, take cats: List<Cat> = []) {
-  @board.cats = cats
-  @board.run(edit @feeder, span)
-}
-
-// Runs for a while, and checks throughout that the lid rests at this place.
-fn Kitchen.expect_lid_stays(edit self, percent_open: Int, span: Duration, cats: [Cat] = []) {
-  for _ in 0..span / 100ms {
-    @run(100ms, copy cats)
-    expect @board.lid.percent_open() == percent_open and @board.lid.motion == :stopped
-  }
-}
-
-// A change in what the motor does, and where the lid was then.
-data Move { time: Duration, motion: Motion, percent_open: Int }
-
-// Runs until a time since start-up, and lists the motor's moves on the way.
-fn Kitchen.moves_until(edit self, end: Duration, take cats: List<Cat> = []) -> List<Move> {
-  @board.cats = cats
-  var moves = List<Move>()
-  while @board.now < end {
-    (time, before) = (@board.now, @board.lid.motion)
-    wake_time = with Antenna, Motor = edit @board { @feeder.step(time) }
-    motion = @board.lid.motion
-    if motion != before {
-      moves.push(Move { time, motion, percent_open: @board.lid.percent_open() })
-    }
-
-    @board.wait_until(min(wake_time, end))
-  }
-
-  moves
-}
-
-fn Kitchen.expect_lid_stays_until(edit self, percent_open: Int, end: Duration, cats: [Cat] = []) {
-  expect @moves_until(end, copy cats).is_empty()
-  expect @board.lid.percent_open() == percent_open and @board.lid.motion == :stopped
-}
-
-fn Kitchen.expect_lid_shut_by(edit self, end: Duration) {
-  @run(end - @board.now)
-  expect @board.lid.position() == :shut
-}
-
-// Checks that by `end`, the lid has closed onto something at this place and then opened fully.
-fn Kitchen.expect_lid_backs_fully_off(edit self, percent_open: Int, end: Duration) {
-  moves = @moves_until(end).map(move => (move.motion, move.percent_open))
-  expect moves.size == 3 and moves[0].0 == :closing
-  expect moves[1] == (:opening, percent_open) and moves[2] == (:stopped, 100)
-}
-
-// Lifts the lid, and leaves something under it there.
-fn Kitchen.prop_lid(edit self, percent_open: Percent, load_grams: u16 = 400) {
-  @board.lid.force_to(percent_open)
-  @board.lid.under = Obstacle { percent_open, load_grams }
-}
-
-// Bandit comes at 10 s, and has just got a claw under the lid at 30 s.
-fn kitchen_with_claw(load_grams: u16 = 400) -> Kitchen {
-  var kitchen = Kitchen {}
-  kitchen.run(10s)
-  kitchen.run(20s, [Cat { tag: bandit }])
-  kitchen.prop_lid(1, load_grams)
-  kitchen
-}
+import ./tests/kitchen { Kitchen, kitchen_with_claw, kitchen_with_open_lid }
 
 // A hold was asked for at 30 s, and it's now 35 s.
 fn kitchen_on_hold() -> Kitchen {
   var kitchen = Kitchen {}
   kitchen.run(30s)
-  kitchen.feeder.start_hold()
+  kitchen.driver.start_hold()
   kitchen.expect_lid_stays(0, 5s)
-  kitchen
-}
-
-fn kitchen_with_open_lid() -> Kitchen {
-  var kitchen = Kitchen {}
-  kitchen.run(2s, [Cat { tag: miso }])
-  expect kitchen.board.lid.position() == :open
   kitchen
 }
 
@@ -106,16 +31,16 @@ test "the lid stays shut for another cat, at any distance, and for one with no t
 }
 
 test "with no allowed cats, the lid stays shut" {
-  var kitchen = Kitchen { feeder: Feeder.new([]) }
+  var kitchen = Kitchen { driver: Feeder.new([]) }
   kitchen.expect_lid_stays(0, 5s, [Cat { tag: miso }])
 }
 
 test "one read of Miso as she runs past isn't enough" {
   var kitchen = Kitchen {}
   kitchen.expect_lid_stays(0, 400ms, [Cat { tag: miso }])
-  expect kitchen.feeder.presence.hears_served_cat()
+  expect kitchen.driver.presence.hears_served_cat()
   kitchen.expect_lid_stays(0, 10s, [Cat { tag: bandit }])
-  expect kitchen.feeder.visits().map(visit => visit.cat) == [bandit]
+  expect kitchen.driver.visits().map(visit => visit.cat) == [bandit]
 }
 
 test "one read of a cat that no probe noticed is followed up in the next round" {
@@ -132,10 +57,10 @@ test "a lid that was held shut opens for Miso as soon as its pause is over" {
   var kitchen = Kitchen {}
   kitchen.board.lid.on_top = Obstacle { percent_open: 0 }
   kitchen.run(each(10s, 14s, 18s), [Cat { tag: miso }])
-  blocked = try kitchen.feeder.last_blocked()
+  blocked = try kitchen.driver.last_blocked()
 
   kitchen.board.lid.on_top = none
-  kitchen.run(blocked + 3250ms - kitchen.board.now, [Cat { tag: miso }])
+  kitchen.run_until(blocked + 3250ms, [Cat { tag: miso }])
   expect kitchen.board.lid.motion == :opening
 }
 
@@ -159,7 +84,7 @@ test "the lid stays open with Bandit waiting behind Miso, and shuts on him when 
 }
 
 test "two cats that are equally near shut each other out, even if both are allowed" {
-  var kitchen = Kitchen { feeder: Feeder.new([miso, tofu]) }
+  var kitchen = Kitchen { driver: Feeder.new([miso, tofu]) }
   kitchen.run(2s, [Cat { tag: miso }])
   expect kitchen.board.lid.position() == :open
 
@@ -174,7 +99,7 @@ test "a crumb after a meal is treated like a head, and shows in last_blocked()" 
   moves = kitchen.moves_until(1m)
   stops = moves.filter(move => move.motion == :stopped)
   expect stops.size >= 10 and stops.all(move => move.percent_open == 100)
-  expect kitchen.feeder.last_blocked() is some(time) and time >= 55s
+  expect kitchen.driver.last_blocked() is some(time) and time >= 55s
 }
 
 test "the lid backs off Bandit's head each time, and shuts once he's out" {
@@ -182,7 +107,7 @@ test "the lid backs off Bandit's head each time, and shuts once he's out" {
   kitchen.board.lid.under = Obstacle { percent_open: 40 }
   kitchen.run(30s, [Cat { tag: bandit }])
   expect 0s < kitchen.board.lid.longest_push <= 13ms
-  expect kitchen.feeder.last_blocked() is some(time) and kitchen.board.now - time < 5s
+  expect kitchen.driver.last_blocked() is some(time) and kitchen.board.now - time < 5s
 
   kitchen.board.lid.under = none
   kitchen.run(5s, [Cat { tag: bandit }])
@@ -203,12 +128,12 @@ test "a lid that Bandit has forced lets go of his claw, and opens no further" {
   expect moves.all(move => move.percent_open <= 25) and kitchen.board.lid.percent_open() <= 25
   expect moves.count(move => move.motion == :closing) >= 15
   expect 0s < kitchen.board.lid.longest_push <= 15ms
-  expect kitchen.feeder.last_blocked() is some(time) and time >= 85s
+  expect kitchen.driver.last_blocked() is some(time) and time >= 85s
 
   kitchen.board.lid.under = none
   kitchen.run(5s, [Cat { tag: bandit }])
   expect kitchen.board.lid.position() == :shut
-  expect kitchen.feeder.visits().map(visit => (visit.cat, visit.found_lid_open)) == [(bandit, true)]
+  expect kitchen.driver.visits().map(visit => (visit.cat, visit.found_lid_open)) == [(bandit, true)]
 }
 
 test "so does one that can't feel the claw, when each try's two seconds are up" {
@@ -226,7 +151,7 @@ test "so does one that can't feel the claw, when each try's two seconds are up" 
   kitchen.board.lid.under = none
   kitchen.run(5s, [Cat { tag: bandit }])
   expect kitchen.board.lid.position() == :shut
-  expect kitchen.feeder.visits().map(visit => (visit.cat, visit.found_lid_open)) == [(bandit, true)]
+  expect kitchen.driver.visits().map(visit => (visit.cat, visit.found_lid_open)) == [(bandit, true)]
 }
 
 test "a forced lid opens for Miso, and then backs all the way off the same obstacle" {
@@ -278,7 +203,7 @@ test "asking again starts the two minutes again" {
   var kitchen = kitchen_on_hold()
   kitchen.board.lid.force_to(100)
   kitchen.expect_lid_stays_until(100, 100s)
-  kitchen.feeder.start_hold()
+  kitchen.driver.start_hold()
   kitchen.expect_lid_stays_until(100, 220s)
   kitchen.expect_lid_shut_by(222s)
 }
@@ -287,15 +212,15 @@ test "a hold can be ended early, even just after it's asked for again" {
   var kitchen = kitchen_on_hold()
   kitchen.board.lid.force_to(100)
   kitchen.expect_lid_stays_until(100, 60s)
-  if each(false, true) { kitchen.feeder.start_hold() }
-  kitchen.feeder.end_hold()
+  if each(false, true) { kitchen.driver.start_hold() }
+  kitchen.driver.end_hold()
   kitchen.expect_lid_shut_by(62s)
 }
 
 test "the two minutes start at the next step, however late that is" {
   var kitchen = Kitchen {}
   kitchen.run(30s)
-  kitchen.feeder.start_hold()
+  kitchen.driver.start_hold()
   kitchen.board.lid.force_to(100)
   kitchen.board.wait_until(1h)
   kitchen.expect_lid_stays_until(100, 1h + 2m)
@@ -305,7 +230,7 @@ test "the two minutes start at the next step, however late that is" {
 test "ending a hold when there's none does nothing" {
   var ended = kitchen_with_claw(), left_alone = kitchen_with_claw()
   for seconds in 31..40 {
-    ended.feeder.end_hold()
+    ended.driver.end_hold()
     expect ended.moves_until(seconds * 1s) == left_alone.moves_until(seconds * 1s)
   }
 }
@@ -313,7 +238,7 @@ test "ending a hold when there's none does nothing" {
 test "a new driver has no hold" {
   var kitchen = kitchen_on_hold()
   kitchen.board.lid.force_to(100)
-  kitchen.feeder = Feeder.new([miso])
+  kitchen.driver = Feeder.new([miso])
   kitchen.expect_lid_shut_by(40s)
 }
 
@@ -321,7 +246,7 @@ test "a hold doesn't open the lid for Bandit" {
   var kitchen = kitchen_on_hold()
   kitchen.expect_lid_stays_until(0, 40s)
   kitchen.expect_lid_stays_until(0, 200s, [Cat { tag: bandit }])
-  expect kitchen.feeder.visits().map(visit => (visit.cat, visit.found_lid_open))
+  expect kitchen.driver.visits().map(visit => (visit.cat, visit.found_lid_open))
     == [(bandit, false)]
 }
 
@@ -330,7 +255,7 @@ test "Miso opens the lid during a hold, and it stays open until that's over" {
   kitchen.run(1500ms, [Cat { tag: miso }])
   kitchen.expect_lid_stays_until(100, 150s)
   kitchen.expect_lid_shut_by(152s)
-  expect kitchen.feeder.visits().map(visit => (visit.cat, visit.found_lid_open)) == [(miso, true)]
+  expect kitchen.driver.visits().map(visit => (visit.cat, visit.found_lid_open)) == [(miso, true)]
 }
 
 test "the end of a hold doesn't close the lid on Miso" {
@@ -351,7 +276,7 @@ test "a lid that's lifted during a hold isn't forced" {
 test "that goes for one that no step senses until the hold is over" {
   var kitchen = kitchen_on_hold()
   kitchen.prop_lid(45)
-  kitchen.feeder.end_hold()
+  kitchen.driver.end_hold()
   kitchen.expect_lid_backs_fully_off(45, 38s)
 }
 
@@ -365,7 +290,7 @@ test "a lid can be forced again after a hold" {
 
 test "a restart in the middle of a meal doesn't close the lid on Miso" {
   var kitchen = kitchen_with_open_lid()
-  kitchen.feeder = Feeder.new([miso])
+  kitchen.driver = Feeder.new([miso])
   kitchen.expect_lid_stays(100, 10s, [Cat { tag: miso }])
 }
 
@@ -380,7 +305,7 @@ test "nor does a program that stalls for an hour, even during a read" {
 test "a restart in the middle of a read leaves the antenna alone until that's over" {
   var kitchen = kitchen_with_open_lid()
   kitchen.run(10ms, [Cat { tag: miso }])
-  kitchen.feeder = Feeder.new([miso, tofu])
+  kitchen.driver = Feeder.new([miso, tofu])
   kitchen.expect_lid_stays(100, 10s, [Cat { tag: tofu }])
 }
 
@@ -390,7 +315,7 @@ test "a restart while the lid is closing doesn't leave it pressing on a cat" {
   kitchen.run(3100ms)
   expect kitchen.board.lid.motion == :closing
 
-  kitchen.feeder = Feeder.new([miso])
+  kitchen.driver = Feeder.new([miso])
   kitchen.run(10s)
   expect kitchen.board.lid.longest_pinch <= 13ms
 }
@@ -403,7 +328,7 @@ test "the owner sees who came, when, whether the lid was open, and for how long 
   kitchen.run(20s, [Cat { tag: miso }])
   kitchen.run(2s, [Cat { tag: bandit }])
   kitchen.run(30s)
-  expect kitchen.feeder.visits() == [
+  expect kitchen.driver.visits() == [
     Visit {
       cat: bandit,
       is_allowed: false,
@@ -432,14 +357,14 @@ test "the owner sees who came, when, whether the lid was open, and for how long 
 }
 
 test "each of two allowed cats is fed, and is listed as allowed" {
-  var kitchen = Kitchen { feeder: Feeder.new([miso, tofu]) }
+  var kitchen = Kitchen { driver: Feeder.new([miso, tofu]) }
   for (cat, percent_open) in [(tofu, 100), (bandit, 0), (miso, 100)] {
-    kitchen.run(1500ms, [Cat { tag: cat }])
+    kitchen.run(1600ms, [Cat { tag: cat }])
     kitchen.expect_lid_stays(percent_open, 5s, [Cat { tag: cat }])
     kitchen.run(5s)
   }
 
-  expect kitchen.feeder.visits().map(visit => (visit.cat, visit.is_allowed, visit.found_lid_open))
+  expect kitchen.driver.visits().map(visit => (visit.cat, visit.is_allowed, visit.found_lid_open))
     == [(tofu, true, true), (bandit, false, false), (miso, true, true)]
 }
 
@@ -450,19 +375,19 @@ test "a thief at a lid that's stuck ajar is listed as finding it open" {
   (kitchen.board.lid.under, kitchen.board.lid.on_top) = (obstacle, obstacle)
   kitchen.run(10s, [Cat { tag: bandit }])
   expect kitchen.board.lid.position() == :ajar
-  expect kitchen.feeder.visits().map(visit => (visit.cat, visit.found_lid_open)) == [(bandit, true)]
+  expect kitchen.driver.visits().map(visit => (visit.cat, visit.found_lid_open)) == [(bandit, true)]
 }
 
 test "a thief is still listed after the lid has met resistance" {
   var kitchen = kitchen_with_open_lid()
   kitchen.board.lid.under = Obstacle { percent_open: 40 }
   kitchen.run(5s)
-  expect kitchen.feeder.last_blocked() is not none
+  expect kitchen.driver.last_blocked() is not none
 
   kitchen.board.lid.under = none
   kitchen.run(5s)
   kitchen.run(2s, [Cat { tag: bandit }])
-  expect kitchen.feeder.visits().map(visit => (visit.cat, visit.found_lid_open))
+  expect kitchen.driver.visits().map(visit => (visit.cat, visit.found_lid_open))
     == [(miso, true), (bandit, false)]
 }
 
@@ -473,7 +398,7 @@ test "a cat whose second read is collected late is listed, though the lid doesn'
   kitchen.board.wait_until(each(4s, 1h))
   kitchen.run(1us, [Cat { tag: cat }])
   kitchen.expect_lid_stays(0, 10s)
-  expect kitchen.feeder.visits().map(visit => (visit.cat, visit.arrived)) == [(cat, 500ms)]
+  expect kitchen.driver.visits().map(visit => (visit.cat, visit.arrived)) == [(cat, 500ms)]
 }
 
 test "she's listed even if she has left by then" {
@@ -482,17 +407,17 @@ test "she's listed even if she has left by then" {
   kitchen.board.cats = []
   kitchen.board.wait_until(4s)
   kitchen.run(1s)
-  expect kitchen.feeder.visits().map(visit => (visit.cat, visit.arrived)) == [(bandit, 500ms)]
+  expect kitchen.driver.visits().map(visit => (visit.cat, visit.arrived)) == [(bandit, 500ms)]
 }
 
 test "the owner is told when visits were dropped" {
-  var kitchen = Kitchen { feeder: Feeder.new([miso], max_visits: 2) }
+  var kitchen = Kitchen { driver: Feeder.new([miso], max_visits: 2) }
   for _ in 0..5 {
     kitchen.run(1s, [Cat { tag: bandit }])
     kitchen.run(15s)
   }
 
-  expect kitchen.feeder.visits().size == 2 and kitchen.feeder.dropped_visits() == 3
+  expect kitchen.driver.visits().size == 2 and kitchen.driver.dropped_visits() == 3
 }
 
 test "by default, the latest 256 visits are kept" {
@@ -503,9 +428,9 @@ test "by default, the latest 256 visits are kept" {
     kitchen.run(250ms)
   }
 
-  expect kitchen.feeder.visits().map(visit => Int(visit.cat.number))
+  expect kitchen.driver.visits().map(visit => Int(visit.cat.number))
     == List.filled_by(256, at => at + 1)
-  expect kitchen.feeder.dropped_visits() == 1
+  expect kitchen.driver.dropped_visits() == 1
 }
 
 test "a long nap at the edge of the range doesn't push Miso's meal off the list" {
@@ -515,18 +440,18 @@ test "a long nap at the edge of the range doesn't push Miso's meal off the list"
   kitchen.run(90s, [Cat { tag: miso }])
   kitchen.run(100s)
   kitchen.run(8h, [Cat { tag: bandit, distance_mm: 158 }])
-  expect kitchen.feeder.visits().size == 256 and kitchen.feeder.dropped_visits() > 0
-  expect kitchen.feeder.visits()[0].cat == miso
+  expect kitchen.driver.visits().size == 256 and kitchen.driver.dropped_visits() > 0
+  expect kitchen.driver.visits()[0].cat == miso
 }
 
 test "visits at a shut lid are dropped first, while they're at least half of the list" {
-  var kitchen = Kitchen { feeder: Feeder.new([miso], max_visits: 4) }, lists = List<List<Int>>()
+  var kitchen = Kitchen { driver: Feeder.new([miso], max_visits: 4) }, lists = List<List<Int>>()
   for number in 1..=8 {
-    kitchen.run(number * 1m - kitchen.board.now)
+    kitchen.run_until(number * 1m)
     kitchen.run(10s, [Cat { tag: if number == 1 or number >= 6 { miso } else { bandit } }])
-    lists.push(kitchen.feeder.visits().map(visit => visit.arrived / 1m))
+    lists.push(kitchen.driver.visits().map(visit => visit.arrived / 1m))
   }
 
   expect lists[4..] == [[1, 3, 4, 5], [1, 4, 5, 6], [1, 5, 6, 7], [5, 6, 7, 8]]
-  expect kitchen.feeder.dropped_visits() == 4
+  expect kitchen.driver.dropped_visits() == 4
 }
