@@ -1,50 +1,36 @@
 // The owner compares bowls.
 
 import feeder { BowlReport, Feeder, Identity, Visit }
-import ../hardware { Antenna, Level, Motion, Motor, Setting, read_time }
-import ../simulator { Board, Bowl, Cat, plastic_bowl, steel_bowl }
+import ../hardware { Motion, Setting }
+import ../simulator { Bowl, Cat, plastic_bowl, steel_bowl }
 import ./cats { bandit, miso }
-import ./fake_antenna { FakeAntenna }
+import ./fake_antenna { Levels }
+import ./kitchen { Kitchen }
 
-type Kitchen {
-  driver: Feeder = Feeder.new([miso]),
-  board: Board = Board.new(),
-  has_lid_moved: Bool = false,
-}
-
-fn Kitchen.run_until(edit self, end: Duration) {
-  while @board.now < end {
-    now = @board.now
-    wake_time = with Antenna, Motor = edit @board { @driver.step(now) }
-    if @board.lid.motion != :stopped { @has_lid_moved = true }
-    @board.wait_until(min(wake_time, end))
-  }
-}
-
-fn Kitchen.ask_at(edit self, time: Duration) {
-  @run_until(time)
+fn Kitchen.ask_at(edit self, time: Duration, cats: [Cat] = []) {
+  @run_until(time, cats)
   @driver.check_bowl()
 }
 
-fn Kitchen.report_at(edit self, time: Duration) -> BowlReport? {
-  @run_until(time)
+fn Kitchen.report_at(edit self, time: Duration, cats: [Cat] = []) -> BowlReport? {
+  @run_until(time, cats)
   @driver.bowl_report()
 }
 
 test "a check finds the plastic bowl's peak, and an idle feeder stays idle" {
   var kitchen = Kitchen {}
-  expect kitchen.report_at(9s) is none
-  kitchen.ask_at(10s)
+  expect kitchen.moves_until(10s).is_empty() and kitchen.driver.bowl_report() is none
+  kitchen.driver.check_bowl()
   antenna_time = kitchen.board.antenna_time
 
-  report = try kitchen.report_at(13s)
+  expect kitchen.moves_until(13s).is_empty()
+  report = try kitchen.driver.bowl_report()
   expect 10s <= report.finished <= 12s and report.best_setting == 20
   expect 898 <= report.levels[20] <= 902
   expect 851 <= report.levels[19] <= 855 and 851 <= report.levels[21] <= 855
   expect 131 <= report.levels[0] <= 135 and 60 <= report.levels[63] <= 64
 
-  kitchen.run_until(30s)
-  expect not kitchen.has_lid_moved and kitchen.driver.visits().is_empty()
+  expect kitchen.moves_until(30s).is_empty() and kitchen.driver.visits().is_empty()
   expect kitchen.board.antenna_time - antenna_time < 37ms
 }
 
@@ -67,9 +53,8 @@ test "the report stays as it was until a check of the steel bowl has finished" {
 test "a check measures an animal too" {
   var kitchen = Kitchen {}
   kitchen.run_until(10s)
-  kitchen.board.cats = [Cat { tag: none }]
-  kitchen.ask_at(20s)
-  report = try kitchen.report_at(23s)
+  kitchen.ask_at(20s, [Cat { tag: none }])
+  report = try kitchen.report_at(23s, [Cat { tag: none }])
   expect report.best_setting == 19 and 812 <= report.levels[19] <= 816
 }
 
@@ -83,11 +68,9 @@ test "asking three times makes one check, and Miso is fed afterward" {
   kitchen.run_until(20s)
   expect kitchen.board.antenna_time - antenna_time < 25ms
 
-  kitchen.board.cats = [Cat { tag: miso }]
-  kitchen.run_until(22s)
+  kitchen.run_until(22s, [Cat { tag: miso }])
   expect kitchen.board.lid.position() == :open
-  kitchen.run_until(30s)
-  kitchen.board.cats = []
+  kitchen.run_until(30s, [Cat { tag: miso }])
   expect kitchen.report_at(35s) == report
   expect kitchen.board.lid.position() == :shut
   expect kitchen.driver.visits().map(visit => visit.cat) == [miso]
@@ -95,17 +78,12 @@ test "asking three times makes one check, and Miso is fed afterward" {
 
 test "the report has just what the board gave, and the lowest of the best settings" {
   (last_level, best_setting) = each((500, 12), (801, 63))
-  var levels: [Level; 64] = [500; 64]
+  var levels: Levels = [500; 64]
   (levels[12], levels[40], levels[63]) = (800, 800, last_level)
 
-  var driver = Feeder.new([miso]), now = 0s
-  with Antenna = (FakeAntenna { levels }), Motor = Board.new() {
-    while now < 10s { now = min(driver.step(now), 10s) }
-    driver.check_bowl()
-    while now < 13s { now = driver.step(now) }
-  }
-
-  report = try driver.bowl_report()
+  var kitchen = Kitchen.with_levels(levels)
+  kitchen.ask_at(10s)
+  report = try kitchen.report_at(13s)
   expect report.levels == levels and report.best_setting == best_setting
 }
 
@@ -132,20 +110,23 @@ fn watch_visit(
   comes: Duration,
   asks_from: Duration?,
 ) -> (List<Seen>, List<Visit>) {
-  var driver = Feeder.new([miso]), board = Board.new(), seen = List<Seen>()
-  board.bowl = bowl
-  while board.now < 20s {
-    (time, antenna_time) = (board.now, board.antenna_time)
-    board.cats = if comes <= time < comes + 3s { [Cat { tag: cat }] } else { [] }
-    if asks_from is some(start) and time >= start { driver.check_bowl() }
-    wake_time = with Antenna, Motor = edit board { driver.step(time) }
-    is_reading = board.antenna_time - antenna_time >= read_time
-    seen.push(Seen { time, motion: board.lid.motion, is_reading, tuned_to: board.setting })
-    board.wait_until(wake_time)
+  var kitchen = Kitchen { checks_from: asks_from }, seen = List<Seen>()
+  kitchen.board.bowl = bowl
+  while kitchen.board.now < 20s {
+    cats: List<Cat> = if comes <= kitchen.board.now < comes + 3s { [Cat { tag: cat }] } else { [] }
+    step = kitchen.step(cats)
+    seen.push(Seen {
+      time: step.time,
+      motion: step.motion,
+      is_reading: step.has_started_read,
+      tuned_to: step.setting,
+    })
+
+    kitchen.board.wait_until(step.wake_time)
   }
 
-  expect (driver.bowl_report() is none) == (asks_from is none)
-  (seen, copy driver.visits())
+  expect (kitchen.driver.bowl_report() is none) == (asks_from is none)
+  (seen, copy kitchen.driver.visits())
 }
 
 type Millis = Int where 0 <= it <= 10_000
@@ -169,22 +150,21 @@ test "a check takes under two seconds from the next step, however late that is" 
   is_miso_there: Bool,
 ) {
   var kitchen = Kitchen {}
-  if is_miso_there { kitchen.board.cats = [Cat { tag: miso }] }
-  kitchen.ask_at(asks_ms * 1ms)
+  cats: List<Cat> = if is_miso_there { [Cat { tag: miso }] } else { [] }
+  kitchen.ask_at(asks_ms * 1ms, cats)
   kitchen.board.wait_until(kitchen.board.now + stall_ms * 1ms)
   next_step = kitchen.board.now
-  report = try kitchen.report_at(next_step + 2s)
+  report = try kitchen.report_at(next_step + 2s, cats)
   expect next_step <= report.finished <= next_step + 2s
 }
 
 // The board panics if it's tuned or probed during a read.
 test "a new driver's check waits for the last driver's read" {
   var kitchen = Kitchen {}
-  kitchen.board.cats = [Cat { tag: miso }]
-  kitchen.run_until(2010ms)
+  kitchen.run_until(2010ms, [Cat { tag: miso }])
   kitchen.driver = Feeder.new([miso])
   kitchen.driver.check_bowl()
-  expect kitchen.report_at(4010ms)?.best_setting == 19
+  expect kitchen.report_at(4010ms, [Cat { tag: miso }])?.best_setting == 19
 }
 
 test "a check that's stalled partway carries on" {

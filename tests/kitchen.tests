@@ -3,14 +3,80 @@
 // Each of those takes the cats that are there meanwhile, and by default there are none.
 
 import feeder { Feeder }
-import ../hardware { Antenna, Motion, Motor }
+import ../hardware { Antenna, Motion, Motor, Setting, read_time }
 import ../simulator { Board, Cat, Obstacle, Percent }
 import ./cats { bandit, miso }
+import ./fake_antenna { FakeAntenna, Levels, Noise }
 
-pub data Kitchen { driver: Feeder = Feeder.new([miso]), board: Board = Board.new() }
+pub data Kitchen {
+  driver: Feeder = Feeder.new([miso]),
+  board: Board = Board.new(),
+
+  // This takes the place of the board's antenna, and only notices the first of the cats.
+  fake_antenna: FakeAntenna? = none,
+
+  // From this time on, the owner asks for one bowl check after another.
+  checks_from: Duration? = none,
+
+  // The owner keeps the lid lifted, so every round reads.
+  holds_lid_open: Bool = false,
+
+  // Each step comes this long after the time that the driver asked for.
+  lateness: Duration = 0s,
+}
 
 // How one of the driver's steps left the board. It `is_move` if it changed what the motor does.
-pub data Step { time: Duration, motion: Motion, is_move: Bool, percent_open: Int }
+pub data Step {
+  time: Duration,
+  wake_time: Duration,
+  motion: Motion,
+  is_move: Bool,
+  percent_open: Int,
+  has_started_read: Bool,
+  setting: Setting,
+}
+
+// A kitchen with a made-up antenna.
+pub fn Kitchen.with_levels(levels: Levels, noise: Noise = 0) -> Kitchen {
+  Kitchen { fake_antenna: FakeAntenna { levels, noise } }
+}
+
+pub fn Kitchen.change_levels(edit self, levels: Levels) {
+  edit antenna = @fake_antenna else panic("the board's own antenna takes a bowl")
+  antenna.levels = levels
+}
+
+pub fn Kitchen.setting(self) -> Setting { @fake_antenna?.setting else @board.setting }
+
+pub fn Kitchen.antenna_time(self) -> Duration { @fake_antenna?.time_on() else @board.antenna_time }
+
+// Steps the driver once, and doesn't wait afterward.
+pub fn Kitchen.step(edit self, cats: [Cat] = []) -> Step {
+  (time, motion, antenna_time) = (@board.now, @board.lid.motion, @antenna_time())
+  if @checks_from is some(start) and time >= start { @driver.check_bowl() }
+  if @holds_lid_open {
+    @driver.start_hold()
+    @board.lid.force_to(100)
+  }
+
+  @board.cats = copy cats
+  wake_time = if edit @fake_antenna is some(antenna) {
+    antenna.cat = cats.first()?.tag
+    with Antenna = edit antenna, Motor = edit @board { @driver.step(time) }
+  } else {
+    with Antenna, Motor = edit @board { @driver.step(time) }
+  }
+
+  Step {
+    time,
+    wake_time,
+    motion: @board.lid.motion,
+    is_move: @board.lid.motion != motion,
+    percent_open: @board.lid.percent_open(),
+    has_started_read: @antenna_time() - antenna_time >= read_time,
+    setting: @setting(),
+  }
+}
 
 // Runs until `end`, and lists the steps. They come when the driver asks, unless that's more than
 // `longest_sleep` away.
@@ -20,19 +86,11 @@ pub fn Kitchen.steps_until(
   cats: [Cat] = [],
   longest_sleep: Duration = 1h,
 ) -> List<Step> {
-  @board.cats = copy cats
   var steps = List<Step>()
   while @board.now < end {
-    (time, before) = (@board.now, @board.lid.motion)
-    wake_time = with Antenna, Motor = edit @board { @driver.step(time) }
-    steps.push(Step {
-      time,
-      motion: @board.lid.motion,
-      is_move: @board.lid.motion != before,
-      percent_open: @board.lid.percent_open(),
-    })
-
-    @board.wait_until(min(min(wake_time, time + longest_sleep), end))
+    step = @step(cats)
+    steps.push(step)
+    @board.wait_until(min(min(step.wake_time + @lateness, step.time + longest_sleep), end))
   }
 
   steps
@@ -46,6 +104,10 @@ pub fn Kitchen.run(edit self, span: Duration, cats: [Cat] = []) {
 
 pub fn Kitchen.moves_until(edit self, end: Duration, cats: [Cat] = []) -> List<Step> {
   @steps_until(end, cats).filter(step => step.is_move)
+}
+
+pub fn Kitchen.reads_until(edit self, end: Duration, cats: [Cat] = []) -> List<Step> {
+  @steps_until(end, cats).filter(step => step.has_started_read)
 }
 
 // Checks that the lid rests at this place throughout, even at steps that come early.
