@@ -1,6 +1,7 @@
 // A driver on a simulated board, with the ways that the tests run it and watch its lid.
 //
-// Each of those takes the cats that are there meanwhile, and by default there are none.
+// Each of those takes the cats that are there meanwhile, and by default there are none. An `end` is
+// by the kitchen's clock, which shows the time since start-up until it's set.
 
 import feeder { Feeder }
 import ../hardware { Antenna, Motion, Motor, Setting, read_time }
@@ -23,6 +24,9 @@ pub data Kitchen {
 
   // Each step comes this long after the time that the driver asked for.
   lateness: Duration = 0s,
+
+  // How far the kitchen's clock is ahead of the time since start-up.
+  clock_ahead: Duration = 0s,
 }
 
 // How one of the driver's steps left the board. It `is_move` if it changed what the motor does.
@@ -44,6 +48,14 @@ pub fn Kitchen.with_levels(levels: Levels, noise: Noise = 0) -> Kitchen {
 pub fn Kitchen.change_levels(edit self, levels: Levels) {
   edit antenna = @fake_antenna else panic("the board's own antenna takes a bowl")
   antenna.levels = levels
+}
+
+pub fn Kitchen.clock(self) -> Duration { @board.now + @clock_ahead }
+
+// Sets the driver's clock too.
+pub fn Kitchen.set_clock(edit self, time: Duration) {
+  @clock_ahead = time - @board.now
+  @driver.set_clock(time)
 }
 
 pub fn Kitchen.setting(self) -> Setting { @fake_antenna?.setting else @board.setting }
@@ -87,10 +99,11 @@ pub fn Kitchen.steps_until(
   longest_sleep: Duration = 1h,
 ) -> List<Step> {
   var steps = List<Step>()
-  while @board.now < end {
+  while @clock() < end {
     step = @step(cats)
     steps.push(step)
-    @board.wait_until(min(min(step.wake_time + @lateness, step.time + longest_sleep), end))
+    next_step = min(step.wake_time + @lateness, step.time + longest_sleep)
+    @board.wait_until(min(next_step, end - @clock_ahead))
   }
 
   steps
@@ -99,7 +112,7 @@ pub fn Kitchen.steps_until(
 pub fn Kitchen.run_until(edit self, end: Duration, cats: [Cat] = []) { _ = @steps_until(end, cats) }
 
 pub fn Kitchen.run(edit self, span: Duration, cats: [Cat] = []) {
-  @run_until(@board.now + span, cats)
+  @run_until(@clock() + span, cats)
 }
 
 pub fn Kitchen.moves_until(edit self, end: Duration, cats: [Cat] = []) -> List<Step> {
@@ -124,7 +137,7 @@ pub fn Kitchen.expect_lid_stays_until(
 }
 
 pub fn Kitchen.expect_lid_stays(edit self, percent_open: Int, span: Duration, cats: [Cat] = []) {
-  @expect_lid_stays_until(percent_open, @board.now + span, cats)
+  @expect_lid_stays_until(percent_open, @clock() + span, cats)
 }
 
 pub fn Kitchen.expect_lid_shut_by(edit self, end: Duration, cats: [Cat] = []) {
