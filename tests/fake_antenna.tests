@@ -8,6 +8,13 @@ import ../tag { Identity }
 
 pub type Levels = [Level; 64]
 
+// A wide peak at setting 20, with 9 less for each setting away from it.
+pub fn gentle_hill(top_level: Level) -> Levels {
+  var levels: Levels = [0; 64]
+  for setting, edit level in levels { level = top_level - 9 * (setting - 20).abs() }
+  levels
+}
+
 // A probe may be this far off, in either direction.
 pub type Noise = Int where 0 <= it <= 2
 

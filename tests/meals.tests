@@ -260,6 +260,46 @@ test "her eating time starts once a jammed lid has opened fully" {
   expect kitchen.allowed() == [true] and 54s <= kitchen.visit(0).eating_time <= 60s
 }
 
+test "a lid that jams when it's nearly open feeds Miso uncounted" {
+  var kitchen = kitchen_at("07:00", one_breakfast())
+  kitchen.board.lid.on_top = Obstacle { percent_open: 95, load_grams: 400 }
+  kitchen.run_until(time("07:00:10"))
+  kitchen.run_until(time("07:00:12"), [Cat { tag: miso }])
+
+  // The motor goes on trying, so the lid isn't at rest.
+  steps = kitchen.steps_until(time("07:04:10"), [Cat { tag: miso }])
+  expect steps.all(step => step.percent_open == 95)
+  kitchen.run_until(time("07:04:20"))
+  expect kitchen.allowed() == [true] and kitchen.visit(0).eating_time < 1s
+  expect kitchen.driver.time_left(miso) is :time(left) and left >= 179s
+}
+
+test "a nap within range uses up Miso's allowance, and she's kept out when she comes to eat" {
+  var kitchen = kitchen_at("07:00", one_breakfast())
+  napping = Cat { tag: miso, distance_mm: 140 }
+  kitchen.run_until(time("07:00:10"))
+  kitchen.run_until(time("07:00:15"), [napping])
+  kitchen.expect_lid_stays_until(100, time("07:04:10"), [napping])
+  kitchen.run_until(time("07:04:20"))
+  expect kitchen.driver.time_left(miso) == :nothing
+  expect not kitchen.lets_in(miso, "07:05:10", "07:06:10")
+}
+
+test "outside her meals, Miso eats at a lid that's held open, but can't keep it open" {
+  var kitchen = kitchen_at("06:00", one_breakfast())
+  kitchen.run_until(time("06:00:30"))
+  kitchen.driver.start_hold()
+  kitchen.run_until(time("06:00:35"))
+  kitchen.board.lid.force_to(100)
+  kitchen.expect_lid_stays_until(100, time("06:00:40"))
+  kitchen.expect_lid_stays_until(100, time("06:02:29"), [Cat { tag: miso }])
+  kitchen.run_until(time("06:02:32"), [Cat { tag: miso }])
+  kitchen.expect_lid_stays_until(0, time("06:03"), [Cat { tag: miso }])
+  kitchen.expect_lid_stays_until(0, time("06:03:20"))
+  expect kitchen.allowed() == [false] and kitchen.visit(0).found_lid_open
+  expect 109s <= kitchen.visit(0).eating_time <= 112s
+}
+
 test "setting the clock back into a meal that has just ended doesn't give it to her again" {
   var kitchen = kitchen_at("07:55", one_breakfast())
   expect kitchen.lets_in(miso, "07:55:10", "07:58:20")
@@ -269,6 +309,20 @@ test "setting the clock back into a meal that has just ended doesn't give it to 
   kitchen.run_until(time("07:59:56"))
   expect kitchen.driver.time_left(miso) == :nothing
   kitchen.expect_lid_stays_until(0, time("08:00:56"), [Cat { tag: miso }])
+}
+
+test "setting the clock back past the start of Miso's last meal gives her the one before again" {
+  var kitchen = kitchen_at("07:55", :meals([meal("07:00", "08:00", 180s), meal("08:00", "09:00")]))
+  expect kitchen.lets_in(miso, "07:55:10", "07:58:20")
+  kitchen.run_until(time("07:59:50"))
+  expect kitchen.driver.time_left(miso) == :nothing
+
+  kitchen.run_until(time("08:00:01"))
+  kitchen.set_clock(time("07:59:55"))
+  kitchen.run_until(time("07:59:56"))
+  expect kitchen.driver.time_left(miso) == :time(180s)
+  kitchen.run_until(time("08:00:01"))
+  expect kitchen.driver.time_left(miso) == :time(60s)
 }
 
 // It's 08:30, and Miso ate for a minute of her breakfast.

@@ -1,9 +1,10 @@
-// A new driver takes over the board, or the program stalls.
+// A new driver takes over the board, or the program stalls or steps late.
 
 import feeder { Feeder }
 import ../simulator { Cat, Obstacle }
 import ./cats { miso, tofu }
-import ./kitchen { kitchen_with_open_lid }
+import ./fake_antenna { gentle_hill }
+import ./kitchen { Kitchen, kitchen_with_open_lid }
 
 test "a restart in the middle of a meal doesn't close the lid on Miso" {
   var kitchen = kitchen_with_open_lid()
@@ -35,4 +36,15 @@ test "a restart while the lid is closing doesn't leave it pressing on a cat" {
   kitchen.driver = Feeder.new([miso])
   kitchen.run(10s)
   expect kitchen.board.lid.longest_pinch <= 13ms
+}
+
+test "steps that are always 1.1 s apart list Miso, but never open the lid" {
+  var kitchen = Kitchen.with_levels(gentle_hill(800))
+  while kitchen.board.now < 10m {
+    step = kitchen.step([Cat { tag: miso }])
+    expect step.motion == :stopped
+    kitchen.board.wait_until(step.time + 1.1s)
+  }
+
+  expect kitchen.driver.visits().map(visit => visit.cat) == [miso]
 }

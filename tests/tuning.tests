@@ -3,7 +3,7 @@
 import ../hardware { Level, Setting }
 import ../simulator { Cat }
 import ./cats { miso }
-import ./fake_antenna { Levels, Noise }
+import ./fake_antenna { Levels, Noise, gentle_hill }
 import ./kitchen { Kitchen }
 
 // The levels fall by 140 for each setting away from a peak, but never under 100.
@@ -88,6 +88,15 @@ test "the levels of an earlier bowl don't hide a lower peak of this one" {
   kitchen.change_levels(levels)
   kitchen.run_until(70s)
   expect kitchen.setting() == 9
+}
+
+test "movement earns eight reads, even if it's first seen in a round that would have read anyway" {
+  var kitchen = Kitchen.with_levels(gentle_hill(800))
+  var reads = kitchen.reads_until(31.9s)
+  kitchen.change_levels(gentle_hill(780))
+  reads += kitchen.reads_until(1m)
+  expect reads.map(read => read.time).filter(time => time > 2s)
+    == List.filled_by(8, at => 32s + at * 250ms)
 }
 
 // Any levels at all, so long as the best are high enough to read on. There's a second peak that may

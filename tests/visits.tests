@@ -53,6 +53,38 @@ test "each of two allowed cats is fed, and is listed as allowed" {
     == [(tofu, true, true), (bandit, false, false), (miso, true, true)]
 }
 
+test "a cat who leaves before the lid opens for her is listed as allowed, at a shut lid" {
+  var kitchen = Kitchen {}
+  kitchen.run_until(10s)
+  kitchen.run_until(10.4s, [Cat { tag: miso }])
+  kitchen.run_until(12s)
+  expect kitchen.board.lid.position() == :open
+  kitchen.expect_lid_shut_by(15s)
+  expect kitchen.driver.visits() == [
+    Visit {
+      cat: miso,
+      is_allowed: true,
+      arrived: 10.25s,
+      last_seen: 10.25s,
+      found_lid_open: false,
+      eating_time: 0s,
+    },
+  ]
+}
+
+test "a thief who's a little further off than Miso shares her open lid, and isn't listed" {
+  var kitchen = Kitchen {}
+  kitchen.run_until(10s)
+  kitchen.run_until(12s, [Cat { tag: miso }])
+  kitchen.expect_lid_stays_until(100, 20s, [Cat { tag: miso }])
+  kitchen.expect_lid_stays_until(100, 80s, [
+    Cat { tag: miso },
+    Cat { tag: bandit, distance_mm: 75 },
+  ])
+  kitchen.run_until(100s)
+  expect kitchen.driver.visits().map(visit => visit.cat) == [miso]
+}
+
 test "a thief at a lid that's stuck ajar is listed as finding it open" {
   var kitchen = Kitchen {}
   obstacle = Obstacle { percent_open: each(1, 50, 99) }
