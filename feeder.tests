@@ -40,7 +40,7 @@ test "one read of a cat that no probe noticed is followed up in the next round" 
   var kitchen = Kitchen {}
   kitchen.run(10s, [Cat { tag: none }])
 
-  // Her tag comes into range without her moving, so the check at 32 s is the first to hear it.
+  // Her tag comes into range without her moving, so the read at 32 s is the first to hear it.
   kitchen.expect_lid_stays(0, 22.2s, [Cat { tag: miso }])
   kitchen.run(100ms, [Cat { tag: miso }])
   expect kitchen.board.lid.motion == :opening
@@ -76,7 +76,7 @@ test "the lid stays open with Bandit waiting behind Miso, and shuts on him when 
   kitchen.expect_lid_stays(0, 10s, [Cat { tag: bandit }])
 }
 
-test "two cats that are equally near shut each other out, even if both are allowed" {
+test "two cats that are equally near shut each other out, even if both are due" {
   var kitchen = Kitchen { driver: Feeder.new([miso, tofu]) }
   kitchen.run(2s, [Cat { tag: miso }])
   expect kitchen.board.lid.position() == :open

@@ -11,7 +11,7 @@ test "sightings that are over ten seconds apart have no eating time between them
     == [0s, 10s, 0s, 999ms]
 }
 
-test "she has to be able to eat at both sightings, and at each one between them" {
+test "eating time needs a cat to be able to eat at both sightings, and at each one between them" {
   expect times([(miso, 1s, false), (miso, 2s, true), (miso, 3s, false), (miso, 4s, true)])
     == [0s, 0s, 0s, 0s]
 }

@@ -126,7 +126,7 @@ test "a forced lid backs away for 200 ms, and tries again three seconds after it
   expect bench.board.lid.motion == :closing
 }
 
-test "it opens fully for an allowed cat who comes within those 200 ms" {
+test "a forced lid that's letting go opens fully for a due cat who comes within its 200 ms" {
   var bench = bench_letting_go()
   bench.run(each(0ms, 100ms, 190ms))
   bench.run(watch_time, :open)
@@ -134,14 +134,14 @@ test "it opens fully for an allowed cat who comes within those 200 ms" {
   expect bench.rests_at(100)
 }
 
-test "it still stops after 200 ms if it's knocked shut meanwhile" {
+test "a forced lid that's letting go stops after 200 ms, even if it's knocked shut meanwhile" {
   var bench = bench_letting_go()
   bench.board.lid.force_to(0)
   bench.run(1s)
   expect bench.rests_at(20) and not bench.lid.is_forced
 }
 
-test "a lid stops being forced once it's shut or fully open, or an allowed cat calls for it" {
+test "a lid stops being forced once it's shut or fully open, or a due cat calls for it" {
   var bench = bench_letting_go()
   bench.run(1s)
   expect bench.lid.is_forced
@@ -192,7 +192,7 @@ test "a lid that's stopped as it opens is jammed, until it's fully open or shut"
   expect not bench.lid.is_jammed
 }
 
-test "one that meets resistance as it closes isn't jammed" {
+test "a lid that meets resistance as it closes isn't jammed" {
   var bench = bench_letting_go()
   bench.run(1s)
   expect bench.rests_at(22) and not bench.lid.is_jammed

@@ -48,7 +48,7 @@ test "a time outside the day is refused, and that includes 24:00" {
   expect refusal([meal(0s, 24h - 1us)]) is none
 }
 
-test "so is an allowance of zero or less" {
+test "an allowance of zero or less is refused" {
   empty = Meal { start: 7h, end: 8h, allowance: each(0s, -1us) }
   expect refusal([empty]) == :no_allowance(empty)
   expect refusal([Meal { ..empty, allowance: 1us }]) is none

@@ -30,7 +30,7 @@ fn demands(reads: Str, gap: Duration = 250ms) -> Text {
   letters
 }
 
-test "it takes two reads of the same allowed cat to open" {
+test "it takes two reads of the same due cat to open the lid" {
   expect demands("mmm") == ".oo"
   expect demands("m..m") == "...o"
   expect demands("mb") == ".."
@@ -39,22 +39,20 @@ test "it takes two reads of the same allowed cat to open" {
   expect demands("mbb") == "..."
 }
 
-test "two allowed cats that take turns don't lock each other out" {
-  expect demands("mtmt") == "..oo"
-}
+test "two due cats that take turns don't lock each other out" { expect demands("mtmt") == "..oo" }
 
 test "reads that are far apart don't add up" {
   expect demands("mm", gap: 3s) == ".o"
   expect demands("mm", gap: 3001ms) == ".."
 }
 
-test "it takes twelve reads without an allowed cat to close" {
+test "it takes twelve reads without a served cat to close the lid" {
   expect demands("mm.............") == ".o...........cc"
   expect demands("mmbbbbbbbbbbbbb") == ".o...........cc"
   expect demands("............") == "...........c"
 }
 
-test "a single read of an allowed cat starts that count again" {
+test "a single read of a due cat starts the count of twelve reads again" {
   expect demands("mm...........t............") == ".o.......................c"
 }
 
@@ -77,7 +75,7 @@ test "a cat who's no longer due is served until twelve reads in a row have misse
   expect demands("m............MM") == "............ccc"
 }
 
-test "she isn't served because another cat is" {
+test "a cat isn't served just because another cat is" {
   expect demands("ttMMMMMMMMMMMMM") == ".o...........cc"
 }
 

@@ -74,14 +74,14 @@ test "a new driver's first read is in tune, wherever the last one left the anten
   expect bench.run(2 * round_time).map(read => read.cat) == [some(miso)]
 }
 
-test "a cat that sleeps by the feeder is only checked on every two seconds" {
+test "a cat that sleeps by the feeder is only read every two seconds" {
   var bench = settled_bench()
   bench.board.cats = [Cat { tag: miso }]
   _ = bench.run(10s)
   expect bench.run(1m).map(read => read.cat) == List.filled(30, some(miso))
 }
 
-test "those checks end ten seconds after her tag was last heard" {
+test "the reads every two seconds end ten seconds after a tag was last heard" {
   var bench = settled_bench()
   bench.board.cats = [Cat { tag: miso }]
   expect bench.run(4s).last() == Read { at: 8.75s, cat: miso }
@@ -98,7 +98,9 @@ test "reading in every round keeps the antenna off for over four fifths of the t
 }
 
 // The board panics at any tuning during a read, and at a read that's cut short.
-test "steps may come early or late" (steps: List<(u8, Bool)>) {
+test "steps that come early or late spoil no read, and keep the antenna mostly off" (
+  steps: List<(u8, Bool)>,
+) {
   var reader = Reader.new(), board = Board.new()
   for (pause_ms, must_read) in steps {
     board.wait_until(board.now + Duration.from_ms(pause_ms))

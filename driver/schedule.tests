@@ -42,7 +42,7 @@ test "a meal that touches the last one starts a new count" {
   expect schedule.time_left(miso) == :time(1m)
 }
 
-test "so does the same meal, after a stall of a day or more" {
+test "a meal that comes round again during a stall starts a new count" {
   var schedule = after_eating([(7h, 8h)])
   schedule.advance(each(23h + 30m, 24h, 2400h))
   expect schedule.time_left(miso) == :time(1m)
@@ -63,7 +63,7 @@ test "setting the clock forward by under twelve hours reaches the times between"
   expect schedule.time_left(miso) == :time(left)
 }
 
-test "setting it back into an earlier meal keeps the count, until a start is reached again" {
+test "setting the clock back into an earlier meal keeps the count, until a start is reached again" {
   var schedule = after_eating([(6h, 7h), (7h, 8h)])
   schedule.set_clock_and_step(each(6h, 6h + 59m))
   expect schedule.time_left(miso) == :time(20s)
@@ -71,7 +71,7 @@ test "setting it back into an earlier meal keeps the count, until a start is rea
   expect schedule.time_left(miso) == :time(1m)
 }
 
-test "her last meal's count comes back if the plan is the same, in whichever order" {
+test "a clock set back into the last meal restores its count if the plan is the same, in any order" {
   first = (7h, 8h)
   second = (12h, 13h)
   var schedule = after_eating([first, second])
@@ -87,14 +87,14 @@ test "her last meal's count comes back if the plan is the same, in whichever ord
   expect schedule.time_left(miso) == :time(if is_changed { 1m } else { 20s })
 }
 
-test "it comes back even if the meal ended since the last step" {
+test "a clock set back into a meal that ended since the last step restores its count" {
   var schedule = after_eating([(7h, 8h)])
   schedule.set_clock(7h + 59m)
   schedule.advance(1h)
   expect schedule.time_left(miso) == :time(20s)
 }
 
-test "but not for another meal, nor once the clock has been through another" {
+test "a count isn't restored for another meal, nor once the clock has been through another" {
   var schedule = after_eating([(5h, 6h), (7h, 8h), (9h, 10h)])
   (wait, time) = each((1h, 5h + 30m), (3h, 7h + 30m), (3h, 9h + 30m))
   if each(false, true) {
@@ -114,7 +114,7 @@ test "a new plan doesn't reset the count, even if its meal started since the las
   expect schedule.time_left(miso) == :time(20s)
 }
 
-test "but nothing is counted or kept while no meal is on" {
+test "nothing is counted or kept while no meal is on" {
   var schedule = after_eating([(7h, 8h)])
   schedule.set_plan(miso, each(Plan.any_time, meals([]), meals([(9h, 10h)])))
   schedule.advance(1s)
@@ -151,7 +151,7 @@ test "a refusal changes nothing, not even a change that's waiting" {
 type HalfHours = Int where 0 <= it < 48
 type Change = wait(HalfHours) | set_clock(HalfHours) | same_plan
 
-test "her allowance is only renewed if the clock reaches the start of her meal" (
+test "a cat's allowance is only renewed if the clock reaches the start of her meal" (
   start: HalfHours,
   end: HalfHours,
   changes: List<Change>,

@@ -30,7 +30,7 @@ test "a visit remembers that the lid was open at some time" {
   expect log.visits[0].found_lid_open
 }
 
-test "a full list drops its oldest visit, and counts it" {
+test "a full list of visits that all found the lid shut drops the oldest, and counts it" {
   log = log_of([(miso, 1m), (bandit, 2m), (miso, 3m), (miso, 4m)], capacity: 2)
   expect log.spans() == [(miso, 3m, 3m), (miso, 4m, 4m)] and log.dropped == 2
 }

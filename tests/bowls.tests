@@ -58,7 +58,7 @@ test "a check measures an animal too" {
   expect report.best_setting == 19 and 812 <= report.levels[19] <= 816
 }
 
-test "asking three times makes one check, and Miso is fed afterward" {
+test "asking for a bowl check three times makes one check, and Miso is fed afterward" {
   var kitchen = Kitchen {}
   kitchen.board.bowl = steel_bowl
   for _ in 0..3 { kitchen.ask_at(10s) }

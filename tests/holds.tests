@@ -21,7 +21,7 @@ test "a hold keeps a lifted lid open for two minutes" {
   kitchen.expect_lid_shut_by(152s)
 }
 
-test "asking again starts the two minutes again" {
+test "asking for a hold again starts its two minutes again" {
   var kitchen = kitchen_on_hold()
   kitchen.board.lid.force_to(100)
   kitchen.expect_lid_stays_until(100, 100s)
@@ -39,7 +39,7 @@ test "a hold can be ended early, even just after it's asked for again" {
   kitchen.expect_lid_shut_by(62s)
 }
 
-test "the two minutes start at the next step, however late that is" {
+test "a hold's two minutes start at the next step, however late that is" {
   var kitchen = Kitchen {}
   kitchen.run(30s)
   kitchen.driver.start_hold()
@@ -95,7 +95,7 @@ test "a lid that's lifted during a hold isn't forced" {
   kitchen.expect_lid_backs_fully_off(45, 152s)
 }
 
-test "that goes for one that no step senses until the hold is over" {
+test "a lid that's lifted during a hold isn't forced, even if no step senses it until afterward" {
   var kitchen = kitchen_on_hold()
   kitchen.prop_lid(45)
   kitchen.driver.end_hold()

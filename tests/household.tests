@@ -265,7 +265,7 @@ test "no household hurts a cat, feeds the thief, wedges the feeder or spoils the
   home.live_through(scenes)
 }
 
-test "nor does one with a slipping clutch, where the lid can only go by the time" (
+test "no household with a slipping clutch comes to harm, though the lid can only go by the time" (
   scenes: List<Scene>,
   seed: u8,
 ) {
@@ -273,7 +273,7 @@ test "nor does one with a slipping clutch, where the lid can only go by the time
   home.live_through(scenes)
 }
 
-test "nor does one that begins with the thief prying the lid, and staying under it" (
+test "no household comes to harm if the thief begins by prying the lid, and stays under it" (
   gap: Percent,
   is_clutch_slipping: Bool,
   scenes: List<Scene>,

@@ -74,7 +74,7 @@ test "Miso waits for her meal, is let in when it starts, and has the rest of her
   expect kitchen.driver.time_left(miso) == :nothing
 }
 
-test "she finishes the visit in which her allowance runs out, and then waits for her next meal" {
+test "Miso finishes the visit in which her allowance runs out, and then waits for her next meal" {
   var kitchen = kitchen_at("06:59")
   expect kitchen.lets_in(miso, "07:01", "07:01:40")
   expect kitchen.lets_in(miso, "07:03", "07:03:02")
@@ -88,7 +88,7 @@ test "she finishes the visit in which her allowance runs out, and then waits for
   expect kitchen.visit(2).eating_time == 0s
 }
 
-test "she eats on past the end of her meal, and later the antenna rests while she sits there" {
+test "Miso eats on past the end of her meal, and later the antenna rests while she sits there" {
   var kitchen = kitchen_at("06:59")
   expect kitchen.lets_in(miso, "07:09:50", "07:09:52")
   kitchen.expect_lid_stays_until(100, time("07:12"), [Cat { tag: miso }])
@@ -101,7 +101,7 @@ test "she eats on past the end of her meal, and later the antenna rests while sh
   expect kitchen.board.antenna_time - antenna_time < 6m * 3 / 100
 }
 
-test "outside her meals she's treated like the thief, after Tofu and when she pries the lid" {
+test "outside her meals Miso is treated like the thief, after Tofu and when she pries the lid" {
   var kitchen = kitchen_at("06:59")
   expect kitchen.lets_in(tofu, "06:59:10", "06:59:30")
   kitchen.expect_lid_shut_by(time("06:59:35"), [Cat { tag: miso }])
@@ -164,7 +164,7 @@ test "a plan that's refused leaves the old one, and meals may touch" {
   expect kitchen.driver.time_left(miso) == :time(5s)
 }
 
-test "setting the clock only renews her allowance if it goes forward over the start of a meal" {
+test "setting the clock only renews an allowance if it goes forward over the start of a meal" {
   (start, end, is_renewed) = each(("00:00", "00:00", true), ("23:00", "01:00", false))
   var kitchen = kitchen_at("23:50", :meals([meal(start, end, 30s)]))
   expect kitchen.lets_in(miso, "23:51", "23:51:40")
@@ -176,7 +176,7 @@ test "setting the clock only renews her allowance if it goes forward over the st
   expect kitchen.lets_in(miso, "00:02", "00:02:10") == is_renewed
 }
 
-test "a new driver lets her finish a meal that has ended, and keeps her out afterward" {
+test "a new driver lets Miso finish a meal that has ended, and keeps her out afterward" {
   var kitchen = kitchen_at("06:59")
   expect kitchen.lets_in(miso, "07:09:50", "07:11")
   kitchen.restart()
@@ -185,14 +185,14 @@ test "a new driver lets her finish a meal that has ended, and keeps her out afte
   expect not kitchen.lets_in(miso, "07:13", "07:13:10")
 }
 
-test "it doesn't keep the lid open for a cat with no meals" {
+test "a new driver doesn't keep the lid open for a cat with no meals" {
   var kitchen = kitchen_at("06:59")
   expect kitchen.lets_in(miso, "07:09:50", "07:11")
   kitchen.restart(:meals([]))
   kitchen.expect_lid_shut_by(time("07:11:05"), [Cat { tag: each(miso, bandit) }])
 }
 
-test "nor for one with meals, once it has sensed the lid shut" {
+test "a new driver that has sensed the lid shut doesn't keep it open for a cat who isn't due" {
   var kitchen = kitchen_at("06:59")
   kitchen.run_until(time("06:59:10"), [Cat { tag: miso }])
   kitchen.restart()
@@ -201,7 +201,7 @@ test "nor for one with meals, once it has sensed the lid shut" {
   kitchen.expect_lid_shut_by(time("06:59:16"), [Cat { tag: miso }])
 }
 
-test "a restart renews her allowance, and forgets the clock and the plans" {
+test "a restart renews Miso's allowance, and forgets the clock and the plans" {
   var kitchen = kitchen_at("06:59")
   expect kitchen.lets_in(miso, "07:01", "07:02:10")
   expect not kitchen.lets_in(miso, "07:03", "07:03:10")
@@ -216,7 +216,7 @@ test "a restart renews her allowance, and forgets the clock and the plans" {
   expect kitchen.driver.time_left(tofu) == :time(60s)
 }
 
-test "a visit that's dropped while she eats doesn't win her more time" {
+test "a visit that's dropped while Miso eats doesn't win her more time" {
   var kitchen = Kitchen { driver: Feeder.new([], max_visits: 1) }
   kitchen.set_clock(time("07:00"))
   kitchen.driver.set_plan(miso, breakfasts())
@@ -235,7 +235,7 @@ fn kitchen_with_weight() -> Kitchen {
   kitchen
 }
 
-test "a jammed lid doesn't use up her meal, and her visit doesn't say that she ate" {
+test "a jammed lid doesn't use up Miso's meal, and her visit doesn't say that she ate" {
   var kitchen = kitchen_with_weight()
   expect kitchen.most_open_until(time("07:04:10"), miso) == 2
   kitchen.run_until(time("07:04:20"))
@@ -250,7 +250,7 @@ test "a jammed lid doesn't use up her meal, and her visit doesn't say that she a
   expect 58s <= kitchen.visit(1).eating_time <= 60s
 }
 
-test "her eating time starts once a jammed lid has opened fully" {
+test "eating time starts once a jammed lid has opened fully" {
   var kitchen = kitchen_with_weight()
   kitchen.run_until(time("07:01:40"), [Cat { tag: miso }])
   kitchen.board.lid.on_top = none
@@ -300,7 +300,7 @@ test "outside her meals, Miso eats at a lid that's held open, but can't keep it 
   expect 109s <= kitchen.visit(0).eating_time <= 112s
 }
 
-test "setting the clock back into a meal that has just ended doesn't give it to her again" {
+test "setting the clock back into a meal that has just ended doesn't give it to Miso again" {
   var kitchen = kitchen_at("07:55", one_breakfast())
   expect kitchen.lets_in(miso, "07:55:10", "07:58:20")
   kitchen.run_until(time("08:00:01"))
@@ -333,14 +333,14 @@ fn kitchen_after_breakfast() -> Kitchen {
   kitchen
 }
 
-test "it gives her back what she had left" {
+test "setting the clock back into Miso's last meal gives her what she had left of it" {
   var kitchen = kitchen_after_breakfast()
   kitchen.set_clock(time("07:30"))
   kitchen.run_until(time("07:30:01"))
   expect kitchen.driver.time_left(miso) is :time(left) and 120s <= left <= 122s
 }
 
-test "but a clock that reaches the meal's start again renews it, and so does a new plan" {
+test "a clock that reaches a past meal's start again renews the allowance, and so does a new plan" {
   var set_back = kitchen_after_breakfast(), replanned = copy set_back
   set_back.set_clock(time("06:59"))
   set_back.run_until(time("07:00:01"))

@@ -47,7 +47,7 @@ test "a lid that Bandit has forced lets go of his claw, and opens no further" {
   expect kitchen.driver.visits().map(visit => (visit.cat, visit.found_lid_open)) == [(bandit, true)]
 }
 
-test "so does one that can't feel the claw, when each try's two seconds are up" {
+test "a forced lid that can't feel Bandit's claw lets go when each try's two seconds are up" {
   var kitchen = kitchen_with_claw(load_grams: 100)
   moves = kitchen.moves_until(90s, [Cat { tag: bandit }])
   expect moves.all(move => move.percent_open <= 25) and kitchen.board.lid.percent_open() <= 25

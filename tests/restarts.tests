@@ -12,7 +12,7 @@ test "a restart in the middle of a meal doesn't close the lid on Miso" {
   kitchen.expect_lid_stays(100, 10s, [Cat { tag: miso }])
 }
 
-test "nor does a program that stalls for an hour, even during a read" {
+test "a stall of an hour, even during a read, doesn't close the lid on Miso" {
   var kitchen = kitchen_with_open_lid()
   kitchen.run(each(10ms, 100ms), [Cat { tag: miso }])
   kitchen.board.wait_until(1h)

@@ -45,13 +45,13 @@ test "Miso is fed at a narrow peak, whichever setting it's at" {
   kitchen.expect_miso_fed_at(top)
 }
 
-test "she's fed at the higher of two peaks, though the antenna was tuned to the other" {
+test "Miso is fed at the higher of two peaks, though the antenna was tuned to the other" {
   var kitchen = kitchen_with_second_peak()
   kitchen.run_until(160s)
   kitchen.expect_miso_fed_at(43)
 }
 
-test "if she never comes, the antenna is on for under 0.3% of that hour" {
+test "an idle antenna is on for under 0.3% of an hour in which a second peak appears" {
   var kitchen = kitchen_with_second_peak()
   kitchen.run_until(1h)
   expect kitchen.antenna_time() < 1h * 3 / 1000

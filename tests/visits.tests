@@ -118,7 +118,7 @@ test "a cat whose second read is collected late is listed, though the lid doesn'
   expect kitchen.driver.visits().map(visit => (visit.cat, visit.arrived)) == [(cat, 500ms)]
 }
 
-test "she's listed even if she has left by then" {
+test "a cat is listed even if she has left by the time that her second read is collected" {
   var kitchen = Kitchen {}
   kitchen.run(537ms, [Cat { tag: bandit }])
   kitchen.board.cats = []
