@@ -71,7 +71,7 @@ pub type Feeder {
   }
 
   // Nor can one drop any of the latest 128 visits that found the lid open, in a list of 256.
-  claim every pub method { @log.keeps_latest_meals_of(old @log) }
+  claim every pub method { @log.keeps_open_lid_visits_of(old @log) }
 
   // Nor can one make up a read, or forget that a read or the motor is running.
   claim every pub method {
@@ -230,8 +230,8 @@ pub fn Feeder.step(edit self, now: Duration) -> Duration uses hardware.Antenna, 
 
   // Every round reads while the lid isn't shut or a served cat is detected, and only then is the
   // reader made to.
-  claim before Reader.step(_, _, is_forced) {
-    is_forced == (old @lid.position != :shut or (old @presence).has_a_served_read())
+  claim before Reader.step(_, _, must_read) {
+    must_read == (old @lid.position != :shut or (old @presence).has_a_served_read())
   }
 
   // Each read that identifies a cat is a sighting in the list of visits, which nothing else

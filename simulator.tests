@@ -18,7 +18,7 @@ fn Board.count_reads(edit self) -> Int {
 fn Board.retune(edit self) {
   start = @setting
   _ = with Antenna = edit self {
-    tuner.retune(tuner.Peak { setting: start, level: tuner.measure(start) }, start)
+    tuner.retune(tuner.Measurement { setting: start, level: tuner.measure(start) }, start)
   }
 }
 

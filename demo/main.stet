@@ -88,7 +88,7 @@ fn describe(visit: Visit) -> Text {
   eaten = "{visit.eating_time.seconds()} s"
   outcome = match (visit.is_allowed, visit.found_lid_open) {
     (true, true) => "fed for {eaten}"
-    (true, false) => "allowed, but the lid didn't open"
+    (true, false) => "allowed, but didn't find the lid open"
     (false, true) => "found the lid open for {eaten}"
     (false, false) => "kept out"
   }

@@ -11,7 +11,7 @@ import ../tag { Identity }
 import ./bowl_check { BowlCheck }
 import ./decoder
 import ./survey { Survey }
-import ./tuner { Peak, is_one_hill, was_measured_on }
+import ./tuner { Measurement, is_one_hill, was_measured_on }
 
 pub const round_time = 250ms
 
@@ -22,11 +22,11 @@ const time_to_finish: Duration = (2 + tuner.max_probes) * probe_time + read_time
 const probe_noise = 5
 const reads_after_movement = 8
 
-// A probe can't see an animal that keeps still, so there's a read now and then in any case. They
-// come more often for a while after a tag was heard, to find out how long its visit lasts.
-const idle_check_time = 30s
-const visit_check_time = 2s
-const visit_check_span = 10s
+// A probe can't see an animal that keeps still, so there's a periodic read in any case. Those come
+// more often for a while after a tag was heard, to find out how long its visit lasts.
+const idle_read_interval = 30s
+const visit_read_interval = 2s
+const visit_read_span = 10s
 
 // `at` is when the read's round began, and `cat` is none unless the read was valid.
 pub data Read { at: Duration, cat: Identity? }
@@ -87,7 +87,8 @@ pub fn Reader.step(edit self, now: Duration, must_read: Bool, check: BowlCheck) 
   claim @is_first_round == (old @is_first_round and (old @is_reading or now < old @next_round))
 
   // Any other round that's due probes. It goes on to read if it's asked to, if something has moved
-  // in this round or lately, if the survey has found a better setting, or if a check is due.
+  // in this round or lately, if the survey has found a better setting, or if a periodic read is
+  // due.
   claim Antenna.probe called
     == (not old @is_first_round and not old @is_reading and now >= old @next_round)
   claim Antenna.probe never called
@@ -96,7 +97,7 @@ pub fn Reader.step(edit self, now: Duration, must_read: Bool, check: BowlCheck) 
       and not has_moved_from(old @baseline)
       and not has_found_better()
       and old @reads_owed == 0
-      and not (old self).has_waited_to_check(now))
+      and not (old self).has_waited_for_periodic_read(now))
 
   // It reads for no other reason. A movement is good for eight reads, and is measured from the
   // level that the last tuning found, so the antenna goes back to rest and a cat can't creep up.
@@ -105,7 +106,7 @@ pub fn Reader.step(edit self, now: Duration, must_read: Bool, check: BowlCheck) 
     or has_moved_from(old @baseline)
     or has_found_better()
     or old @reads_owed > 0
-    or (old self).has_waited_to_check(now)
+    or (old self).has_waited_for_periodic_read(now)
 
   claim @reads_owed
     == if has_moved_from(old @baseline) {
@@ -193,7 +194,9 @@ fn Reader.run_round(edit self, now: Duration, must_read: Bool, check: BowlCheck)
   // A better setting is worth a read at once, since a cat may have come unnoticed on this one.
   found = @survey.step(now, check, home: @setting)
   better = if found is some(new) and new.level - home.level > probe_noise { found } else { none }
-  if not (must_read or @reads_owed > 0 or better is not none or @is_check_due(now)) { return }
+  if not (must_read or @reads_owed > 0 or better is not none or @is_periodic_read_due(now)) {
+    return
+  }
 
   // The survey's best may date from another bowl, so it mustn't hide what has just been found.
   peak = tuner.retune(home, rival: (better else @survey.best()).setting)
@@ -205,16 +208,16 @@ fn Reader.run_round(edit self, now: Duration, must_read: Bool, check: BowlCheck)
 }
 
 // It tunes first, since an earlier driver may have left the antenna on another setting.
-fn Reader.probe_home(self) -> Peak {
+fn Reader.probe_home(self) -> Measurement {
   claim result.setting == @setting
   claim last tuner.measure(tuned) returned level and tuned == @setting and level == result.level
 
-  Peak { setting: @setting, level: tuner.measure(@setting) }
+  Measurement { setting: @setting, level: tuner.measure(@setting) }
 }
 
-fn Reader.is_check_due(self, now: Duration) -> Bool {
-  is_visited = @last_heard is some(heard) and now - heard <= visit_check_span
-  now - @last_read >= if is_visited { visit_check_time } else { idle_check_time }
+fn Reader.is_periodic_read_due(self, now: Duration) -> Bool {
+  is_visited = @last_heard is some(heard) and now - heard <= visit_read_span
+  now - @last_read >= if is_visited { visit_read_interval } else { idle_read_interval }
 }
 
 fn Reader.finish_read(edit self) -> Read {
@@ -239,13 +242,13 @@ spec fn has_moved_from(baseline: Level) -> Bool {
 // Whether the survey has just taken in a level that's more than 5 above that probe's.
 spec fn has_found_better() -> Bool {
   last Reader.probe_home returned home
-    and last Survey.step returned found
-    and found is some(peak)
-    and peak.level - home.level > 5
+    and last Survey.step returned news
+    and news is some(found)
+    and found.level - home.level > 5
 }
 
 // Whether the last read was 30 seconds ago, or 2 seconds if a tag was heard in the last 10.
-spec fn Reader.has_waited_to_check(self, now: Duration) -> Bool {
+spec fn Reader.has_waited_for_periodic_read(self, now: Duration) -> Bool {
   now - @last_read >= 30s
     or (now - @last_read >= 2s and @last_heard is some(heard) and now - heard <= 10s)
 }

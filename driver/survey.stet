@@ -6,7 +6,7 @@ must only panic explicitly
 
 import ../hardware { Antenna, Level, Setting }
 import ./bowl_check { BowlCheck }
-import ./tuner { Peak }
+import ./tuner { Measurement }
 
 // That's every other round, or 32 seconds for all the settings. It's a time and not a count of
 // rounds, so that it still takes under a minute if late steps put the rounds 900 ms apart.
@@ -24,7 +24,7 @@ pub fn Survey.new() -> Survey { Survey {} }
 // Takes in any new levels, and returns the highest of those. It leaves the antenna on `home`, and
 // no read may be running. A bowl check leaves a step no room for another probe, so the survey waits
 // for it, and then takes all of its levels.
-pub fn Survey.step(edit self, now: Duration, check: BowlCheck, home: Setting) -> Peak? {
+pub fn Survey.step(edit self, now: Duration, check: BowlCheck, home: Setting) -> Measurement? {
   spec is_report_new = check.report is some(report) and report.finished > old @updated
   spec is_due = not is_report_new and check.next is none and now - old @updated >= 400ms
 
@@ -36,7 +36,7 @@ pub fn Survey.step(edit self, now: Duration, check: BowlCheck, home: Setting) ->
   claim if is_due {
     (last tuner.measure(tuned) returned level and tuned == old @next and level == @levels[tuned])
       and (every other: Setting { other == old @next or @levels[other] == (old @levels)[other] })
-      and result == Peak { setting: old @next, level: @levels[old @next] }
+      and result == Measurement { setting: old @next, level: @levels[old @next] }
       and @next == (old @next + 1) % 64
       and @updated == now
   } else if is_report_new and check.report is some(report) {
@@ -51,17 +51,17 @@ pub fn Survey.step(edit self, now: Duration, check: BowlCheck, home: Setting) ->
   }
 
   if check.next is not none or now - @updated < time_between_probes { return none }
-  found = Peak { setting: @next, level: tuner.measure(@next) }
+  found = Measurement { setting: @next, level: tuner.measure(@next) }
   Antenna.tune(home)
   @levels[found.setting] = found.level
   (@next, @updated) = ((@next + 1) % 64, now)
   found
 }
 
-pub fn Survey.best(self) -> Peak {
+pub fn Survey.best(self) -> Measurement {
   claim result.level == @levels[result.setting]
   claim every setting: Setting { @levels[setting] <= result.level }
 
   setting = tuner.best_of(@levels)
-  Peak { setting, level: @levels[setting] }
+  Measurement { setting, level: @levels[setting] }
 }

@@ -6,13 +6,14 @@ import ../hardware { Antenna, Level, Setting }
 
 pub const max_probes = 12
 
-pub data Peak { setting: Setting, level: Level }
+// The level that a probe gave at a setting.
+pub data Measurement { setting: Setting, level: Level }
 
 // Climbs from `home`, which has just been measured, or from `rival` if that's higher. It looks one
 // stride to each side, moves to the highest of the three places, and halves the stride. So it takes
 // a bounded time, however noisy the probes are. Long strides come first, because far from the top,
 // a short step changes less than noise does.
-pub fn retune(home: Peak, rival: Setting) -> Peak {
+pub fn retune(home: Measurement, rival: Setting) -> Measurement {
   claim last Antenna.tune(setting) returned _ and setting == result.setting
   claim Antenna.probe.calls.size <= max_probes
 
@@ -55,10 +56,10 @@ pub fn retune(home: Peak, rival: Setting) -> Peak {
   best
 }
 
-fn higher(best: Peak, candidate: Int) -> Peak {
+fn higher(best: Measurement, candidate: Int) -> Measurement {
   setting = Setting.of(candidate) else return best
   level = measure(setting)
-  if level > best.level { Peak { setting, level } } else { best }
+  if level > best.level { Measurement { setting, level } } else { best }
 }
 
 pub fn measure(setting: Setting) -> Level {
@@ -86,7 +87,7 @@ pub spec fn is_one_hill(curve: [Level; 64], top: Setting) -> Bool {
   }
 }
 
-spec fn Peak.is_on(self, curve: [Level; 64]) -> Bool { @level == curve[@setting] }
+spec fn Measurement.is_on(self, curve: [Level; 64]) -> Bool { @level == curve[@setting] }
 
 pub spec fn was_measured_on(curve: [Level; 64]) -> Bool {
   every measure(setting) returned level { level == curve[setting] }

@@ -11,9 +11,9 @@ fn resonance(top: Setting) -> [Level; 64] {
   curve
 }
 
-fn retune_from(edit antenna: FakeAntenna, start: Setting, rival: Setting) -> Peak {
+fn retune_from(edit antenna: FakeAntenna, start: Setting, rival: Setting) -> Measurement {
   peak = with Antenna = edit antenna {
-    retune(Peak { setting: start, level: measure(start) }, rival)
+    retune(Measurement { setting: start, level: measure(start) }, rival)
   }
 
   expect antenna.reads.is_empty()
@@ -31,7 +31,7 @@ test "from any start, a noisy climb leaves the antenna on the top" {
 
 test "a flat curve leaves the setting alone" (start: Setting, rival: Setting, level: Level) {
   var antenna = FakeAntenna { levels: [level; 64] }
-  expect retune_from(edit antenna, start, rival) == Peak { setting: start, level }
+  expect retune_from(edit antenna, start, rival) == Measurement { setting: start, level }
 }
 
 test "a climb never ends lower than either start" (

@@ -62,7 +62,7 @@ pub fn VisitLog.record(
   // A visit only leaves the list when that's full, and then it's counted.
   claim @visits.size + @dropped >= old @visits.size + old @dropped
   claim @dropped == old @dropped or old @visits.size == @capacity
-  claim @keeps_latest_meals_of(old self)
+  claim @keeps_open_lid_visits_of(old self)
 
   latest = @visits.find_last_where(visit => visit.cat == cat)
   if latest is some(index) and at - @visits[index].last_seen <= longest_pause {
@@ -126,13 +126,13 @@ pub spec fn VisitLog.follows(self, earlier: VisitLog, sighting: Visit) -> Bool {
 
 // Whether this still has the latest of the visits in `earlier` that found the lid open, up to half
 // of its capacity.
-pub spec fn VisitLog.keeps_latest_meals_of(self, earlier: VisitLog) -> Bool {
+pub spec fn VisitLog.keeps_open_lid_visits_of(self, earlier: VisitLog) -> Bool {
   opaque
-  every at, meal in earlier.visits {
-    not meal.found_lid_open
+  every at, kept in earlier.visits {
+    not kept.found_lid_open
       or earlier.visits[at + 1..].count(later => later.found_lid_open) >= earlier.capacity / 2
       or any visit in @visits {
-        visit.cat == meal.cat and visit.arrived == meal.arrived and visit.found_lid_open
+        visit.cat == kept.cat and visit.arrived == kept.arrived and visit.found_lid_open
       }
   }
 }

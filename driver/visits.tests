@@ -38,8 +38,8 @@ test "a full list of visits that all found the lid shut drops the oldest, and co
 test "in a list of 256, the latest 128 visits at an open lid outlast any number at a shut one" {
   var log = VisitLog(256)
   for number in 0..1300 { log.record(miso, true, number * 1m, number < 300, 0s) }
-  meals = log.visits.filter(visit => visit.found_lid_open)
-  expect meals.map(visit => visit.arrived / 1m) == List.filled_by(128, at => 172 + at)
+  at_open_lid = log.visits.filter(visit => visit.found_lid_open)
+  expect at_open_lid.map(visit => visit.arrived / 1m) == List.filled_by(128, at => 172 + at)
   expect log.visits.size == 256 and log.dropped == 1300 - 256
 }
 
