@@ -113,7 +113,7 @@ pub fn Feeder.new(take allowed: List<Identity>, max_visits: Capacity = 256) -> F
   claim identical(result.reader, Reader.new()) and identical(result.lid, Lid.new())
   claim identical(result.log, VisitLog.new(max_visits))
   claim result.hold == :off and result.timer.seen_eating.is_empty()
-  claim result.bowl_check.next is none and result.bowl_report() is none
+  claim result.bowl_check.status() == :idle and result.bowl_report() is none
 
   Feeder {
     reader: Reader.new(),
@@ -176,7 +176,7 @@ pub fn Feeder.step(edit self, now: Duration) -> Duration uses hardware.Antenna, 
   claim never uses Antenna except [Reader.step, BowlCheck.step]
   claim Reader.step.calls.size == 1
   claim before Reader.step(given, time) { identical(given, old @reader) and time == now }
-  claim before Reader.step(_, _, _, check) { identical(check, old @bowl_check) }
+  claim before Reader.step(_, _, _, check) { check == (old @bowl_check).status() }
   claim every Reader.step(stepped) returned _ { identical(stepped, @reader) }
 
   claim never uses Motor except [Lid.step]
@@ -310,7 +310,7 @@ pub fn Feeder.step(edit self, now: Duration) -> Duration uses hardware.Antenna, 
   must_read = @lid.position != :shut or @presence.hears_served_cat()
   had_antenna_work = @reader.has_work(now)
   var demand: Demand = :stay
-  if @reader.step(now, must_read, @bowl_check) is some(read) {
+  if @reader.step(now, must_read, @bowl_check.status()) is some(read) {
     // A read that's collected too late to move the lid still shows who was there when it ran.
     if @presence.confirmed_cat(read, read.at) is some(cat) {
       is_lid_open = @lid.position != :shut
@@ -394,6 +394,7 @@ pub fn Feeder.check_bowl(edit self) {
   claim identical(self, Feeder { ..old self, bowl_check: @bowl_check })
   claim @bowl_check.next == (old @bowl_check.next else 0)
   claim @bowl_check.levels == old @bowl_check.levels and @bowl_report() == (old self).bowl_report()
+  claim @bowl_check.has_just_finished == old @bowl_check.has_just_finished
 
   @bowl_check.ask()
 }

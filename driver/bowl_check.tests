@@ -61,3 +61,14 @@ test "while a check is under way, asking does nothing and the last report stays"
   expect bench.check.report == BowlReport { levels: [700; 64], best_setting: 0, finished: 15s }
   expect bench.antenna.probes.size == 64
 }
+
+test "a check's levels are offered for just one round, even if the next check is waiting" {
+  var bench = Bench {}
+  expect bench.check.status() == :idle
+  _ = bench.check_bowl([500; 64])
+  is_asked_again = each(false, true)
+  if is_asked_again { bench.check.ask() }
+  expect bench.check.status() == :finished([500; 64])
+  bench.step(6s)
+  expect bench.check.status() == if is_asked_again { :busy } else { :idle }
+}

@@ -8,7 +8,7 @@ must only panic explicitly
 
 import ../hardware { Antenna, Level, Setting, max_edges, probe_time, read_time }
 import ../tag { Identity }
-import ./bowl_check { BowlCheck }
+import ./bowl_check { CheckStatus }
 import ./decoder
 import ./survey { Survey }
 import ./tuner { Measurement, is_one_hill, was_measured_on }
@@ -63,7 +63,7 @@ pub fn Reader.has_work(self, now: Duration) -> Bool { not @is_first_round and no
 
 // Does whatever is due, and returns the read that it finished, if any. With `must_read`, a round
 // reads even if nothing has moved.
-pub fn Reader.step(edit self, now: Duration, must_read: Bool, check: BowlCheck) -> Read? {
+pub fn Reader.step(edit self, now: Duration, must_read: Bool, check: CheckStatus) -> Read? {
   // Tuning never runs during a read, and nor does a probe or a second read.
   claim before Antenna.tune(_) { not old @is_reading and Antenna.start_read never called }
   claim before Antenna.probe() { not old @is_reading and Antenna.start_read never called }
@@ -136,8 +136,7 @@ pub fn Reader.step(edit self, now: Duration, must_read: Bool, check: BowlCheck) 
   // A round that doesn't read has at most those two probes, or just the first during a bowl check,
   // and leaves the antenna on that setting.
   claim Antenna.start_read called
-    or (Antenna.probe.calls.size <= if check.next is none { 2 } else { 1 }
-      and @setting == old @setting)
+    or (Antenna.probe.calls.size <= if check is :idle { 2 } else { 1 } and @setting == old @setting)
   claim Antenna.tune never called or (last Antenna.tune(setting) returned _ and setting == @setting)
   claim every tuner.retune(_) returned peak { @setting == peak.setting }
 
@@ -179,7 +178,7 @@ pub fn Reader.step(edit self, now: Duration, must_read: Bool, check: BowlCheck) 
   none
 }
 
-fn Reader.run_round(edit self, now: Duration, must_read: Bool, check: BowlCheck) {
+fn Reader.run_round(edit self, now: Duration, must_read: Bool, check: CheckStatus) {
   @next_round = now + round_time
 
   // The driver that this one replaces may have only just started a read.

@@ -10,7 +10,7 @@ fn Bench.run(edit self, span: Duration, must_read: Bool = false) -> List<Read> {
   while @reader.wake_time() < end {
     @board.wait_until(@reader.wake_time())
     now = @board.now
-    finished = with Antenna = edit @board { @reader.step(now, must_read, BowlCheck.new()) }
+    finished = with Antenna = edit @board { @reader.step(now, must_read, :idle) }
     if finished is some(read) { reads.push(read) }
   }
 
@@ -105,7 +105,7 @@ test "steps that come early or late spoil no read, and keep the antenna mostly o
   for (pause_ms, must_read) in steps {
     board.wait_until(board.now + Duration.from_ms(pause_ms))
     now = board.now
-    _ = with Antenna = edit board { reader.step(now, must_read, BowlCheck.new()) }
+    _ = with Antenna = edit board { reader.step(now, must_read, :idle) }
     expect board.antenna_time * 5 <= now + round_time
   }
 }

@@ -5,7 +5,7 @@
 must only panic explicitly
 
 import ../hardware { Antenna, Level, Setting }
-import ./bowl_check { BowlCheck }
+import ./bowl_check { CheckStatus }
 import ./tuner { Measurement }
 
 // That's every other round, or 32 seconds for all the settings. It's a time and not a count of
@@ -24,9 +24,8 @@ pub fn Survey.new() -> Survey { Survey {} }
 // Takes in any new levels, and returns the highest of those. It leaves the antenna on `home`, and
 // no read may be running. A bowl check leaves a step no room for another probe, so the survey waits
 // for it, and then takes all of its levels.
-pub fn Survey.step(edit self, now: Duration, check: BowlCheck, home: Setting) -> Measurement? {
-  spec is_report_new = check.report is some(report) and report.finished > old @updated
-  spec is_due = not is_report_new and check.next is none and now - old @updated >= 400ms
+pub fn Survey.step(edit self, now: Duration, check: CheckStatus, home: Setting) -> Measurement? {
+  spec is_due = check is :idle and now - old @updated >= 400ms
 
   claim never uses Antenna except [Antenna.tune, tuner.measure]
   claim Antenna.probe.calls.size == if is_due { 1 } else { 0 }
@@ -39,18 +38,23 @@ pub fn Survey.step(edit self, now: Duration, check: BowlCheck, home: Setting) ->
       and result == Measurement { setting: old @next, level: @levels[old @next] }
       and @next == (old @next + 1) % 64
       and @updated == now
-  } else if is_report_new and check.report is some(report) {
-    @levels == report.levels and result == @best() and @next == old @next and @updated == now
+  } else if check is :finished(levels) {
+    @levels == levels and result == @best() and @next == old @next and @updated == now
   } else {
     identical(self, old self) and result is none
   }
 
-  if check.report is some(report) and report.finished > @updated {
-    (@levels, @updated) = (report.levels, now)
-    return @best()
+  match check {
+    :idle => if now - @updated < time_between_probes { none } else { @probe_next(now, home) }
+    :busy => none
+    :finished(levels) => {
+      (@levels, @updated) = (levels, now)
+      @best()
+    }
   }
+}
 
-  if check.next is not none or now - @updated < time_between_probes { return none }
+fn Survey.probe_next(edit self, now: Duration, home: Setting) -> Measurement {
   found = Measurement { setting: @next, level: tuner.measure(@next) }
   Antenna.tune(home)
   @levels[found.setting] = found.level
