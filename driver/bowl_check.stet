@@ -5,10 +5,8 @@
 must only panic explicitly
 
 import ../hardware { Antenna, Level, Setting }
+import ./probe_budget
 import ./tuner
-
-// With a round's own first probe, a batch takes no longer than a step that surveys and tunes.
-const batch_size = 1 + tuner.max_probes
 
 // `levels` has the level at each setting, and `finished` is a time since start-up.
 pub data BowlReport { levels: [Level; 64], best_setting: Setting, finished: Duration }
@@ -92,7 +90,7 @@ pub fn BowlCheck.step(edit self, now: Duration, home: Setting) {
 
   @has_just_finished = false
   start = @next else return
-  stop = min(start + batch_size, 64)
+  stop = min(start + probe_budget.for_bowl_check, 64)
   for setting in start..stop { @levels[setting] = tuner.measure(setting) }
   Antenna.tune(home)
 

@@ -10,13 +10,14 @@ import ../hardware { Antenna, Level, Setting, max_edges, probe_time, read_time }
 import ../tag { Identity }
 import ./bowl_check { CheckStatus }
 import ./decoder
+import ./probe_budget
 import ./survey { Survey }
 import ./tuner { Measurement, is_one_hill, was_measured_on }
 
 pub const round_time = 250ms
 
 // The probes come before the read, and the caller's clock doesn't show the time that they took.
-const time_to_finish: Duration = (2 + tuner.max_probes) * probe_time + read_time
+const time_to_finish: Duration = probe_budget.per_step * probe_time + read_time
 
 // A probe that differs from the baseline by more than this isn't just noise.
 const probe_noise = 5
@@ -190,15 +191,28 @@ fn Reader.run_round(edit self, now: Duration, must_read: Bool, check: CheckStatu
   home = @probe_home()
   if (home.level - @baseline).abs() > probe_noise { @reads_owed = reads_after_movement }
 
-  // A better setting is worth a read at once, since a cat may have come unnoticed on this one.
-  found = @survey.step(now, check, home: @setting)
-  better = if found is some(new) and new.level - home.level > probe_noise { found } else { none }
-  if not (must_read or @reads_owed > 0 or better is not none or @is_periodic_read_due(now)) {
-    return
+  if @find_better_setting(now, check, home) is some(setting) {
+    // This is worth a read at once, since a cat may have come unnoticed on the setting in use. The
+    // survey's best may date from another bowl, so it mustn't hide what has just been found.
+    @tune_and_read(now, home, rival: setting)
+  } else if must_read or @reads_owed > 0 or @is_periodic_read_due(now) {
+    @tune_and_read(now, home, rival: @survey.best().setting)
   }
+}
 
-  // The survey's best may date from another bowl, so it mustn't hide what has just been found.
-  peak = tuner.retune(home, rival: (better else @survey.best()).setting)
+// Gives the survey its turn, and returns a setting that it has just found to be clearly better.
+fn Reader.find_better_setting(
+  edit self,
+  now: Duration,
+  check: CheckStatus,
+  home: Measurement,
+) -> Setting? {
+  found = try @survey.step(now, check, home: home.setting)
+  if found.level - home.level > probe_noise { found.setting } else { none }
+}
+
+fn Reader.tune_and_read(edit self, now: Duration, home: Measurement, rival: Setting) {
+  peak = tuner.retune(home, rival)
   (@setting, @baseline) = (peak.setting, peak.level)
   if @reads_owed > 0 { @reads_owed -= 1 }
   @last_read = now

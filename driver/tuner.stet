@@ -3,8 +3,7 @@
 must only panic explicitly
 
 import ../hardware { Antenna, Level, Setting }
-
-pub const max_probes = 12
+import ./probe_budget
 
 // The level that a probe gave at a setting.
 pub data Measurement { setting: Setting, level: Level }
@@ -15,7 +14,7 @@ pub data Measurement { setting: Setting, level: Level }
 // a short step changes less than noise does.
 pub fn retune(home: Measurement, rival: Setting) -> Measurement {
   claim last Antenna.tune(setting) returned _ and setting == result.setting
-  claim Antenna.probe.calls.size <= max_probes
+  claim Antenna.probe.calls.size <= probe_budget.for_tuning
 
   // If there's no noise, the climb ends no lower than either start, whatever the curve's shape.
   claim every curve: [Level; 64] {
@@ -34,7 +33,7 @@ pub fn retune(home: Measurement, rival: Setting) -> Measurement {
   var best = higher(home, rival)
   for power in reverse 0..6 {
     // The longest stride only has room on one side.
-    invariant Antenna.probe.calls.size <= if power == 6 { 1 } else { max_probes - 2 * power }
+    invariant Antenna.probe.calls.size <= if power == 6 { 1 } else { 12 - 2 * power }
     invariant every curve: [Level; 64] {
       if home.is_on(curve) and was_measured_on(curve) {
         best.is_on(curve) and best.level >= max(home.level, curve[rival])
