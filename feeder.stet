@@ -88,7 +88,7 @@ pub type Feeder {
       and @schedule.time == old @schedule.time
       and every cat: Identity {
         (now, before) = (@schedule.diet_of(cat), (old @schedule).diet_of(cat))
-        now.plan == before.plan and now.eaten == before.eaten and now.last_meal == before.last_meal
+        now.plan == before.plan and now.last_meal == before.last_meal
       }
   }
 

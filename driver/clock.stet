@@ -31,3 +31,8 @@ pub spec fn is_in_day(time: Duration) -> Bool { 0s <= time < 24h }
 pub spec fn Sweep.reaches(self, time: Duration) -> Bool {
   0s < time - @from <= @span or time + 24h - @from <= @span
 }
+
+// Whether `to` is where the clock gets to by running for `span`, and not by being set.
+pub spec fn Sweep.is_run(self) -> Bool {
+  @span >= 0s and (@span >= 24h or @to == @from + @span or @to + 24h == @from + @span)
+}

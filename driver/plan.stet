@@ -2,7 +2,7 @@
 
 must only panic explicitly
 
-import ./clock { Sweep, TimeOfDay, is_in_day }
+import ./clock { Sweep, TimeOfDay, is_in_day, time_until }
 
 // `start` and `end` are times since midnight, and are under 24 hours. The meal is on from its start
 // until just before its end, which may be on the next day. If the two are equal, it lasts all day.
@@ -46,6 +46,13 @@ internal fn Plan.daily_meals(self) -> [Meal] {
 
 internal fn Plan.meal_at(self, time: Duration) -> Meal? {
   @daily_meals().first_where(meal => meal.is_on(time))
+}
+
+internal fn Plan.starts_meal_in(self, sweep: Sweep) -> Bool {
+  proved require @is_valid()
+  claim result == @is_started_by(sweep)
+
+  @daily_meals().any(meal => time_until(sweep.from, meal.start) <= sweep.span)
 }
 
 // The order that they're listed in makes no difference.

@@ -16,6 +16,7 @@ pub type Schedule {
   pub readonly time: TimeOfDay = 0s,
   pub readonly next_time: TimeOfDay? = none,
 }
+  claim every _, diet in @diets { diet.knows_meal_on(@time) }
 
 pub fn Schedule.new(allowed: [Identity]) -> Schedule {
   claim result.is_new(allowed)
@@ -50,7 +51,20 @@ pub fn Schedule.advance(edit self, span: Duration) {
   @time = @next_time.take() else running.to
   jump = time_until(running.to, @time)
   setting = Sweep { from: running.to, span: if jump < half_day { jump } else { 0s }, to: @time }
-  for _, edit diet in @diets { diet.advance(running, setting) }
+  for _, edit diet in @diets {
+    invariant every cat, before in old @diets {
+      @diets.get(cat) is some(now)
+        and if _rest.has(cat) {
+          identical(now, before)
+        } else {
+          now.follows(before, running, setting, 0s)
+        }
+    }
+
+    invariant every cat: Identity { @diets.has(cat) == (old @diets).has(cat) }
+
+    diet.advance(running, setting)
+  }
 }
 
 pub fn Schedule.count(edit self, cat: Identity, eating_time: Duration) {
@@ -99,7 +113,6 @@ pub spec fn Schedule.is_new(self, allowed: [Identity]) -> Bool {
   @time == 0s and @next_time is none and every cat: Identity {
     diet = @diet_of(cat)
     diet.next_plan is none
-      and diet.eaten == 0s
       and diet.last_meal is none
       and if allowed.has(cat) {
         diet.plan is :any_time
@@ -114,7 +127,6 @@ pub spec fn Schedule.has_been_given(self, earlier: Schedule, cat: Identity, plan
   @time == earlier.time and @next_time == earlier.next_time and every other: Identity {
     (diet, before) = (@diet_of(other), earlier.diet_of(other))
     diet.plan == before.plan
-      and diet.eaten == before.eaten
       and diet.last_meal == before.last_meal
       and diet.next_plan == if other == cat { some(plan) } else { before.next_plan }
   }
