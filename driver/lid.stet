@@ -18,6 +18,9 @@ const release_time = 100ms
 // A forced lid only backs away for this long, which frees a thief's claw but doesn't feed him.
 const letting_go_time = 200ms
 
+// What a step has sensed. The lid `is_blocked` if it has met resistance.
+data Sensed { position: Position, is_blocked: Bool }
+
 pub type Lid {
   pub readonly motion: Motion = :stopped,
   pub readonly position: Position = :shut,
@@ -146,52 +149,80 @@ pub fn Lid.step(edit self, now: Duration, demand: Demand, is_held: Bool) {
   // Whatever the sensors say, the motor isn't left running one way for over two seconds.
   claim if @motion != :stopped { now - @since <= 2s }
 
-  feedback = Motor.sense()
-  @position = feedback.position
-  if @position == :shut { @has_been_shut = true }
-  is_blocked = @meets_resistance(feedback, now)
-  if is_blocked { @last_blocked = now }
-  @is_jammed = (@is_jammed or (is_blocked and @motion == :opening)) and @position == :ajar
-  @is_forced = (@is_forced or @was_left_shut) and @position == :ajar and demand != :open
-  if demand == :open { @is_letting_go = false }
-  has_let_go = @is_letting_go and now - @since >= letting_go_time
-
-  motion: Motion = match @motion {
-    :closing if is_blocked or demand == :open => :opening
-    :closing => if @position == :shut { :stopped } else { :closing }
-
-    // Reversing here could close the lid on the cat that it's opening for.
-    :opening => if is_blocked or has_let_go or @position == :open { :stopped } else { :opening }
-    :stopped => @motion_from_rest(now, demand, is_held)
-  }
-
+  // Nothing in the lid changes until `remember`, so each part sees it as the last step left it.
+  sensed = @sense(now)
+  motion = @choose_motion(now, sensed, demand, is_held)
   if @is_first_step or motion != @motion { Motor.drive(motion) }
-  if motion != @motion {
-    (@motion, @since) = (motion, now)
-    @is_letting_go = motion == :opening and @is_forced
-  }
-
-  if is_held and @motion == :stopped { @is_forced = false }
-  @was_left_shut = @position == :shut and @motion == :stopped and not is_held
-  @is_first_step = false
+  @remember(now, sensed, motion, demand, is_held)
 }
 
 // A lid that's late has met something too, even if a slipping clutch keeps the load low.
-fn Lid.meets_resistance(self, feedback: Feedback, now: Duration) -> Bool {
-  is_straining = feedback.load_grams > max_load_grams or now - @since > max_travel_time
-  match @motion {
+fn Lid.sense(self, now: Duration) -> Sensed {
+  Feedback { position, load_grams } = Motor.sense()
+  is_straining = load_grams > max_load_grams or now - @since > max_travel_time
+  is_blocked = match @motion {
     :stopped => false
-    :opening => is_straining and feedback.position != :open and now - @since >= release_time
-    :closing => is_straining and feedback.position != :shut
+    :opening => is_straining and position != :open and now - @since >= release_time
+    :closing => is_straining and position != :shut
+  }
+
+  Sensed { position, is_blocked }
+}
+
+fn Lid.choose_motion(self, now: Duration, sensed: Sensed, demand: Demand, is_held: Bool) -> Motion {
+  match @motion {
+    :closing if sensed.is_blocked or demand == :open => :opening
+    :closing => if sensed.position == :shut { :stopped } else { :closing }
+
+    // Reversing here could close the lid on the cat that it's opening for.
+    :opening if sensed.is_blocked or sensed.position == :open => :stopped
+    :opening => if @has_let_go(now, demand) { :stopped } else { :opening }
+    :stopped if @last_blocked is some(time) and now - time < retry_time => :stopped
+    :stopped => match demand {
+      :open if sensed.position != :open => :opening
+      :close if sensed.position != :shut and not is_held => :closing
+      else => :stopped
+    }
   }
 }
 
-fn Lid.motion_from_rest(self, now: Duration, demand: Demand, is_held: Bool) -> Motion {
-  if @last_blocked is some(time) and now - time < retry_time { return :stopped }
-  match demand {
-    :open if @position != :open => :opening
-    :close if @position != :shut and not is_held => :closing
-    else => :stopped
+// A due cat overrules letting go, so that the lid opens fully for her.
+fn Lid.has_let_go(self, now: Duration, demand: Demand) -> Bool {
+  @is_letting_go and demand != :open and now - @since >= letting_go_time
+}
+
+// Every field is set at once, from the last step's, so their order doesn't matter.
+fn Lid.remember(
+  edit self,
+  now: Duration,
+  sensed: Sensed,
+  motion: Motion,
+  demand: Demand,
+  is_held: Bool,
+) {
+  proved require motion == @choose_motion(now, sensed, demand, is_held)
+
+  Sensed { position, is_blocked } = sensed
+
+  // Whatever has moved a lid that rests during a hold may be the owner's hand.
+  is_left_to_owner = is_held and motion == :stopped
+  is_pried = position == :ajar and (@is_forced or @was_left_shut)
+  is_forced = is_pried and demand != :open and not is_left_to_owner
+
+  // Whether to let go is settled as the lid reverses, and only a due cat changes that afterward.
+  is_cut_short = if @motion == :closing { is_forced } else { @is_letting_go and demand != :open }
+
+  self = Lid {
+    motion,
+    position,
+    last_blocked: if is_blocked { now } else { @last_blocked },
+    since: if motion == @motion { @since } else { now },
+    is_first_step: false,
+    has_been_shut: @has_been_shut or position == :shut,
+    was_left_shut: position == :shut and motion == :stopped and not is_held,
+    is_forced,
+    is_letting_go: motion == :opening and is_cut_short,
+    is_jammed: position == :ajar and (@is_jammed or (is_blocked and @motion == :opening)),
   }
 }
 
