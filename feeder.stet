@@ -18,7 +18,7 @@ import ./driver/plan
 import ./driver/presence { Demand, Presence, Standing }
 import ./driver/reader { Read, Reader }
 import ./driver/schedule { Schedule }
-import ./driver/visits { VisitLog }
+import ./driver/visits { Sighting, VisitLog }
 import ./hardware { Antenna, Motor }
 import ./tag
 
@@ -234,36 +234,16 @@ pub fn Feeder.step(edit self, now: Duration) -> Duration uses hardware.Antenna, 
     must_read == (old @lid.position != :shut or (old @presence).has_a_served_read())
   }
 
-  // Each read that identifies a cat is a sighting in the list of visits, which nothing else
-  // changes.
-  claim if Antenna.finish_read called and @presence.identified_cat() is some(cat) {
-    (at, is_lid_open) = (old @reader.last_read, old @lid.position != :shut)
-    @log.follows(old @log, Visit {
-      cat,
-      is_allowed: @schedule.may_feed(cat),
-      arrived: at,
-      last_seen: at,
-      found_lid_open: is_lid_open,
-      eating_time: (old @timer).time_eaten(cat, at, (old @lid).lets_cats_eat()),
-    })
+  // The clock runs, the owner's changes take effect, and then any sighting is counted and listed.
+  // Wherever these claims ask who is due, it's after all that.
+  claim if @sighting_since(old self) is some(sighting) {
+    @log.follows(old @log, sighting)
+      and @timer.follows(old @timer, sighting.cat, sighting.at, (old @lid).lets_cats_eat())
+      and @schedule.follows(old @schedule, now - old @last_step, sighting.cat, sighting.eating_time)
   } else {
     identical(@log, old @log)
-  }
-
-  // Eating time is measured between just those sightings.
-  claim if Antenna.finish_read called and @presence.identified_cat() is some(cat) {
-    @timer.follows(old @timer, cat, old @reader.last_read, (old @lid).lets_cats_eat())
-  } else {
-    identical(@timer, old @timer)
-  }
-
-  // The clock runs, the owner's changes take effect, and then a sighting's eating time is counted.
-  // Wherever these claims ask who is due, it's after all that.
-  claim if Antenna.finish_read called and @presence.identified_cat() is some(cat) {
-    eating_time = (old @timer).time_eaten(cat, old @reader.last_read, (old @lid).lets_cats_eat())
-    @schedule.follows(old @schedule, now - old @last_step, cat, eating_time)
-  } else {
-    @schedule.follows(old @schedule, now - old @last_step, none, 0s)
+      and identical(@timer, old @timer)
+      and @schedule.follows(old @schedule, now - old @last_step, none, 0s)
   }
 
   // A jammed lid costs no cat any of her allowance, and no visit says that she ate at it.
@@ -316,7 +296,8 @@ pub fn Feeder.step(edit self, now: Duration) -> Duration uses hardware.Antenna, 
       is_lid_open = @lid.position != :shut
       eating_time = @timer.record(cat, read.at, can_eat: is_lid_open and not @lid.is_jammed)
       @schedule.count(cat, eating_time)
-      @log.record(cat, @schedule.is_due(cat), read.at, is_lid_open, eating_time)
+      is_due = @schedule.is_due(cat)
+      @log.record(Sighting { cat, at: read.at, is_due, is_lid_open, eating_time })
     }
 
     demand = @presence.record(read, now, standing_of(read, @schedule, @lid))
@@ -411,6 +392,22 @@ pub fn Feeder.dropped_visits(self) -> Size { @log.dropped }
 
 // When the lid last met resistance, so that the owner can be told of one that keeps jamming.
 pub fn Feeder.last_blocked(self) -> Duration? { @lid.last_blocked }
+
+// The sighting that a step from `earlier` made, if it collected a read that identified a cat.
+spec fn Feeder.sighting_since(self, earlier: Feeder) -> Sighting? {
+  at = earlier.reader.last_read
+  if Antenna.finish_read called and @presence.identified_cat() is some(cat) {
+    Sighting {
+      cat,
+      at,
+      is_due: @schedule.may_feed(cat),
+      is_lid_open: earlier.lid.position != :shut,
+      eating_time: earlier.timer.time_eaten(cat, at, earlier.lid.lets_cats_eat()),
+    }
+  } else {
+    none
+  }
+}
 
 // The newest read found a cat who's due.
 spec fn Feeder.has_read_due_cat(self) -> Bool {

@@ -9,6 +9,16 @@ const longest_pause = 10s
 
 pub type Capacity = Int where it >= 1
 
+// A read that found a cat whom an earlier one had found too. `at` is when it began, since start-up,
+// and `eating_time` is since her last sighting.
+pub data Sighting {
+  cat: Identity,
+  at: Duration,
+  is_due: Bool,
+  is_lid_open: Bool,
+  eating_time: Duration,
+}
+
 // The times are of the first and last sightings, since start-up. `is_allowed` says whether the cat
 // was due at any of them. `found_lid_open` says whether the lid was open at any, even partly, so
 // for a cat that isn't allowed, it's a chance that she had to steal. `eating_time` is how much of
@@ -36,27 +46,14 @@ pub fn VisitLog.new(capacity: Capacity) -> VisitLog {
   VisitLog { capacity }
 }
 
-// Adds a sighting to the cat's current visit, or starts a new one. `eating_time` is since her last
-// sighting, so it isn't part of a visit that starts with this one.
-pub fn VisitLog.record(
-  edit self,
-  cat: Identity,
-  is_due: Bool,
-  at: Duration,
-  is_lid_open: Bool,
-  eating_time: Duration,
-) {
-  claim @follows(old self, Visit {
-    cat,
-    is_allowed: is_due,
-    arrived: at,
-    last_seen: at,
-    found_lid_open: is_lid_open,
-    eating_time,
-  })
-
+// Adds a sighting to the cat's current visit, or starts a new one. Its eating time came before it,
+// so that isn't part of a visit that it starts.
+pub fn VisitLog.record(edit self, sighting: Sighting) {
+  claim @follows(old self, sighting)
   claim any visit in @visits {
-    visit.cat == cat and visit.last_seen == at and (visit.is_allowed or not is_due)
+    visit.cat == sighting.cat
+      and visit.last_seen == sighting.at
+      and (visit.is_allowed or not sighting.is_due)
   }
 
   // A visit only leaves the list when that's full, and then it's counted.
@@ -64,6 +61,7 @@ pub fn VisitLog.record(
   claim @dropped == old @dropped or old @visits.size == @capacity
   claim @keeps_open_lid_visits_of(old self)
 
+  Sighting { cat, at, is_due, is_lid_open, eating_time } = sighting
   latest = @visits.find_last_where(visit => visit.cat == cat)
   if latest is some(index) and at - @visits[index].last_seen <= longest_pause {
     edit visit = @visits[index]
@@ -99,12 +97,11 @@ fn first_to_go(visits: [Visit]) -> Size {
 
 // The claims are written in these terms, which share no code or constants with the above.
 
-// Whether this is `earlier` with one more sighting, which is written as a visit of no length. It
-// either extends the cat's current visit or is added at the end, and nothing else changes, except
-// that a full list loses one visit and counts it.
-pub spec fn VisitLog.follows(self, earlier: VisitLog, sighting: Visit) -> Bool {
-  visits = earlier.visits
-  started = Visit { ..sighting, eating_time: 0s }
+// Whether this is `earlier` with one more sighting. It either extends the cat's current visit or
+// starts one at the end, and nothing else changes, except that a full list loses one visit and
+// counts it.
+pub spec fn VisitLog.follows(self, earlier: VisitLog, sighting: Sighting) -> Bool {
+  (visits, started) = (earlier.visits, started_by(sighting))
   @capacity == earlier.capacity
     and if any at in 0..visits.size { is_current(visits, at, sighting) } {
       @dropped == earlier.dropped and @visits.size == visits.size and every at in 0..visits.size {
@@ -147,19 +144,30 @@ spec fn is_first_to_go(visits: [Visit], at: Int) -> Bool {
 }
 
 // Whether `visits[at]` is the sighted cat's latest visit, and she was seen within ten seconds.
-spec fn is_current(visits: [Visit], at: Int, sighting: Visit) -> Bool {
+spec fn is_current(visits: [Visit], at: Int, sighting: Sighting) -> Bool {
   0 <= at < visits.size
     and visits[at].cat == sighting.cat
-    and sighting.arrived - visits[at].last_seen <= 10s
+    and sighting.at - visits[at].last_seen <= 10s
     and every later in at + 1..visits.size { visits[later].cat != sighting.cat }
 }
 
-spec fn extended(visit: Visit, sighting: Visit) -> Visit {
+spec fn started_by(sighting: Sighting) -> Visit {
+  Visit {
+    cat: sighting.cat,
+    is_allowed: sighting.is_due,
+    arrived: sighting.at,
+    last_seen: sighting.at,
+    found_lid_open: sighting.is_lid_open,
+    eating_time: 0s,
+  }
+}
+
+spec fn extended(visit: Visit, sighting: Sighting) -> Visit {
   Visit {
     ..visit,
-    is_allowed: visit.is_allowed or sighting.is_allowed,
-    last_seen: sighting.last_seen,
-    found_lid_open: visit.found_lid_open or sighting.found_lid_open,
+    is_allowed: visit.is_allowed or sighting.is_due,
+    last_seen: sighting.at,
+    found_lid_open: visit.found_lid_open or sighting.is_lid_open,
     eating_time: visit.eating_time + sighting.eating_time,
   }
 }

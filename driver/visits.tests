@@ -1,8 +1,13 @@
 import ../tests/cats { bandit, miso }
 
+// Miso is due, and Bandit isn't.
+fn sighting(cat: Identity, at: Duration, is_lid_open: Bool = false) -> Sighting {
+  Sighting { cat, at, is_due: cat == miso, is_lid_open, eating_time: 0s }
+}
+
 fn log_of(sightings: [(Identity, Duration)], capacity: Capacity = 9) -> VisitLog {
   var log = VisitLog(capacity)
-  for (cat, at) in sightings { log.record(cat, cat == miso, at, false, 0s) }
+  for (cat, at) in sightings { log.record(sighting(cat, at)) }
   log
 }
 
@@ -23,10 +28,10 @@ test "two cats that are there together have one visit each" {
 
 test "a visit remembers that the lid was open at some time" {
   var log = VisitLog(1)
-  log.record(bandit, false, 1s, false, 0s)
+  log.record(sighting(bandit, 1s))
   expect not log.visits[0].found_lid_open
-  log.record(bandit, false, 2s, true, 0s)
-  log.record(bandit, false, 3s, false, 0s)
+  log.record(sighting(bandit, 2s, is_lid_open: true))
+  log.record(sighting(bandit, 3s))
   expect log.visits[0].found_lid_open
 }
 
@@ -37,7 +42,10 @@ test "a full list of visits that all found the lid shut drops the oldest, and co
 
 test "in a list of 256, the latest 128 visits at an open lid outlast any number at a shut one" {
   var log = VisitLog(256)
-  for number in 0..1300 { log.record(miso, true, number * 1m, number < 300, 0s) }
+  for number in 0..1300 {
+    log.record(sighting(miso, number * 1m, is_lid_open: number < 300))
+  }
+
   at_open_lid = log.visits.filter(visit => visit.found_lid_open)
   expect at_open_lid.map(visit => visit.arrived / 1m) == List.filled_by(128, at => 172 + at)
   expect log.visits.size == 256 and log.dropped == 1300 - 256
@@ -47,7 +55,7 @@ test "in a list of odd size, the visits at a shut lid only go first if they're m
   (is_second_open, kept) = each((true, 2m), (false, 1m))
   var log = VisitLog(3)
   for (at, is_lid_open) in [(1m, true), (2m, is_second_open), (3m, false), (4m, false)] {
-    log.record(miso, true, at, is_lid_open, 0s)
+    log.record(sighting(miso, at, is_lid_open))
   }
 
   expect log.visits.map(visit => visit.arrived) == [kept, 3m, 4m]
@@ -65,16 +73,16 @@ test "a visit that's dropped while it's going on is counted, and starts again" {
 
 test "a single sighting at an open lid is remembered" {
   var log = VisitLog(1)
-  log.record(bandit, false, 1s, true, 0s)
+  log.record(sighting(bandit, 1s, is_lid_open: true))
   expect log.visits[0].found_lid_open
 }
 
 test "a visit only adds up the eating time between its own sightings" {
   var log = VisitLog(1)
-  log.record(miso, true, 1s, true, 0s)
-  log.record(bandit, false, 2s, true, 0s)
+  log.record(sighting(miso, 1s, is_lid_open: true))
+  log.record(sighting(bandit, 2s, is_lid_open: true))
   for (at, eating_time) in [(3s, 2s), (4s, 1s), (7s, 3s)] {
-    log.record(miso, true, at, true, eating_time)
+    log.record(Sighting { ..sighting(miso, at, is_lid_open: true), eating_time })
   }
 
   expect log.spans() == [(miso, 3s, 7s)] and log.visits[0].eating_time == 4s
@@ -84,7 +92,7 @@ test "a visit is allowed if its cat was due at any sighting" {
   var log = VisitLog(1)
   due_at = each(1s, 2s, 3s)
   for at in [1s, 2s, 3s] {
-    log.record(miso, at == due_at, at, false, 0s)
+    log.record(Sighting { ..sighting(miso, at), is_due: at == due_at })
     expect log.visits[0].is_allowed == (at >= due_at)
   }
 }
