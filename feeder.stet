@@ -284,7 +284,6 @@ pub fn Feeder.step(edit self, now: Duration) -> Duration uses hardware.Antenna, 
     }
 
   @schedule.advance(now - @last_step)
-  @last_step = now
 
   // A lid that isn't shut needs reads before it can close, even if it was pried open.
   must_read = @lid.position != :shut or @presence.hears_served_cat()
@@ -292,14 +291,7 @@ pub fn Feeder.step(edit self, now: Duration) -> Duration uses hardware.Antenna, 
   var demand: Demand = :stay
   if @reader.step(now, must_read, @bowl_check.status()) is some(read) {
     // A read that's collected too late to move the lid still shows who was there when it ran.
-    if @presence.confirmed_cat(read, read.at) is some(cat) {
-      is_lid_open = @lid.position != :shut
-      eating_time = @timer.record(cat, read.at, can_eat: is_lid_open and not @lid.is_jammed)
-      @schedule.count(cat, eating_time)
-      is_due = @schedule.is_due(cat)
-      @log.record(Sighting { cat, at: read.at, is_due, is_lid_open, eating_time })
-    }
-
+    if @presence.confirmed_cat(read, read.at) is some(cat) { @record_sighting(cat) }
     demand = @presence.record(read, now, standing_of(read, @schedule, @lid))
   }
 
@@ -309,8 +301,17 @@ pub fn Feeder.step(edit self, now: Duration) -> Duration uses hardware.Antenna, 
   // A bowl check only gets the antenna once the round is done with it, so the cats come first.
   if had_antenna_work and not @reader.is_reading { @bowl_check.step(now, home: @reader.setting) }
 
+  @last_step = now
   wake_time = @reader.wake_time()
   min(wake_time, @lid.wake_time(now) else wake_time)
+}
+
+// The last read has identified this cat. Her eating time is counted before asking if she's due.
+fn Feeder.record_sighting(edit self, cat: Identity) {
+  (at, is_lid_open) = (@reader.last_read, @lid.position != :shut)
+  eating_time = @timer.record(cat, at, can_eat: is_lid_open and not @lid.is_jammed)
+  @schedule.count(cat, eating_time)
+  @log.record(Sighting { cat, at, is_due: @schedule.is_due(cat), is_lid_open, eating_time })
 }
 
 fn standing_of(read: Read, schedule: Schedule, lid: Lid) -> Standing {
