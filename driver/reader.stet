@@ -191,12 +191,11 @@ fn Reader.run_round(edit self, now: Duration, must_read: Bool, check: CheckStatu
   home = @probe_home()
   if (home.level - @baseline).abs() > probe_noise { @reads_owed = reads_after_movement }
 
-  if @find_better_setting(now, check, home) is some(setting) {
-    // This is worth a read at once, since a cat may have come unnoticed on the setting in use. The
-    // survey's best may date from another bowl, so it mustn't hide what has just been found.
-    @tune_and_read(now, home, rival: setting)
-  } else if must_read or @reads_owed > 0 or @is_periodic_read_due(now) {
-    @tune_and_read(now, home, rival: @survey.best().setting)
+  // A better setting is worth a read at once, since a cat may have come unnoticed on this one.
+  better = @find_better_setting(now, check, home)
+  if must_read or @reads_owed > 0 or better is not none or @is_periodic_read_due(now) {
+    // The survey's best may date from another bowl, so it mustn't hide what has just been found.
+    @tune_and_read(now, home, rival: better else @survey.best().setting)
   }
 }
 
