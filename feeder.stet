@@ -132,156 +132,85 @@ pub fn Feeder.new(take allowed: List<Identity>, max_visits: Capacity = 256) -> F
 pub fn Feeder.step(edit self, now: Duration) -> Duration uses hardware.Antenna, hardware.Motor {
   require now >= @last_step
 
-  // No step is taken back in time.
-  claim old @last_step <= now and @last_step == now
+  spec is_held = (old @hold).covers(now)
+  spec span = now - old @last_step
 
-  // The recent reads change only by taking in one new capture, as the decoder read it.
-  claim Antenna.finish_read.calls.size <= 1
-  claim Antenna.finish_read called or identical(@presence, old @presence)
-  claim Antenna.finish_read never called
-    or (@presence.recent[0] is some(read)
-      and @presence.follows(
-        old @presence,
-        Read { at: read.at, cat: read.cat },
-        @has_read_due_cat() or (not old @lid.has_been_shut and @has_read_cat_with_meals()),
-      )
-      and last decoder.decode returned cat
-      and cat == read.cat
-      and read.at == old @reader.last_read)
+  // The owner's rules come first. Who is due is always asked after the clock has run, the owner's
+  // changes have taken effect, and any eating time has been counted.
 
   // The lid opens only on a second read of a cat who's due, or to back away from something.
   claim Motor.drive(:opening) never called
-    or (Antenna.finish_read called and @has_two_due_reads(now))
+    or @calls_for_opening(now)
     or (old @lid).is_closing_on_something(now)
 
-  // It never starts closing while a served cat is still detected.
-  claim Motor.drive(:closing) never called
-    or (Antenna.finish_read called and @presence.has_lost_every_served_cat(now))
-
-  // Whatever has become of her plan or the clock, a cat who was being served isn't shut out.
-  claim every cat: Identity {
-    if (old @presence).serves(cat) and @presence.detects(cat) {
-      @presence.serves(cat) and Motor.drive(:closing) never called
-    }
-  }
+  // It never starts closing on the owner's hand, nor while a served cat is still detected, whatever
+  // has become of her plan or the clock.
+  claim Motor.drive(:closing) never called or (@calls_for_closing(now) and not is_held)
+  claim @goes_on_serving(old self)
 
   // It reverses on resistance, which is looked for at every step, and every 10 ms as it moves.
   claim Motor.sense.calls.size == 1
   claim not (old @lid).is_closing_on_something(now) or Motor.drive(:opening) called
-  claim if @lid.motion != :stopped { result <= now + 10ms }
+  claim result == @next_work_time(now)
 
-  // Apart from a bowl check, the antenna is only used, and the reader only changed, by one step of
-  // the reader. So its claims about tuning and rest hold from one call to the next. The same goes
-  // for the motor and the lid.
+  // It's asked to move whenever the reads call for it, and doesn't stay open once a hold is over.
+  // Nothing else asks it to open, which would stop it from being forced.
+  claim Lid.step(demand: :open) called == @calls_for_opening(now)
+  claim not @calls_for_closing(now) or Lid.step(demand: :close) called
+  claim Lid.step(demand: :close) never called
+    or Motor.drive(:closing) called
+    or is_held
+    or @lid.position == :shut
+    or not (old @lid).is_ready(now)
+
+  // A jammed lid costs no cat any of her allowance, and no visit says that she ate at it.
+  claim if old @lid.is_jammed {
+    @schedule.follows(old @schedule, span, none, 0s) and @lists_no_more_eating_than(old self)
+  }
+
+  // The owner can see each cat that the lid was asked to open for, and when it last met resistance.
+  // She's only told of a dropped visit when the list is full, and of one at a time.
+  claim Lid.step(demand: :open) never called
+    or any visit in @visits() { visit.is_allowed and now - visit.last_seen <= 3s }
+  claim @last_blocked()
+    == if (old @lid).has_met_resistance(now) { some(now) } else { (old self).last_blocked() }
+  claim @dropped_visits() == (old self).dropped_visits()
+    or (@dropped_visits() == (old self).dropped_visits() + 1 and @visits().size == @log.capacity)
+
+  // Next is just what a step remembers: the time, the hold, any read, and any sighting.
+  claim old @last_step <= now and @last_step == now
+  claim (@hold != :off) == is_held and (old @hold != :asked or @hold == :since(now))
+  claim @has_recorded_any_read(old self)
+  claim @has_recorded_any_sighting(old self, span)
+
+  // The rest say that only the reader, the lid and the bowl check reach the hardware, and that each
+  // carries on from its last step. So their own claims hold from one call to the next.
   claim never uses Antenna except [Reader.step, BowlCheck.step]
-  claim Reader.step.calls.size == 1
-  claim before Reader.step(given, time) { identical(given, old @reader) and time == now }
-  claim before Reader.step(_, _, _, check) { check == (old @bowl_check).status() }
-  claim every Reader.step(stepped) returned _ { identical(stepped, @reader) }
-
   claim never uses Motor except [Lid.step]
-  claim Lid.step.calls.size == 1
-  claim before Lid.step(given, time) { identical(given, old @lid) and time == now }
-  claim every Lid.step(stepped) returned _ { identical(stepped, @lid) }
+  claim Antenna.probe.calls.size <= 14
+  claim @has_stepped_each_part(old self, now)
 
-  // A bowl check has one turn in each round but the first, in the step that ends the round's work.
-  claim BowlCheck.step.calls.size <= 1
-  claim BowlCheck.step called
-    == (not old @reader.is_first_round
-      and now >= (old @reader).due_time()
-      and not @reader.is_reading)
-  claim before BowlCheck.step(given, time) { identical(given, old @bowl_check) and time == now }
-  claim every BowlCheck.step(stepped) returned _ { identical(stepped, @bowl_check) }
-  claim BowlCheck.step called or identical(@bowl_check, old @bowl_check)
+  // The reader is made to read just while the lid isn't shut or a served cat is detected.
+  claim before Reader.step(given, time, must_read, check) {
+    identical(given, old @reader)
+      and time == now
+      and must_read == (old @lid.position != :shut or (old @presence).has_a_served_read())
+      and check == (old @bowl_check).status()
+  }
 
-  // It never spoils a read, even an earlier driver's, nor leaves the antenna out of tune for the
-  // next. It waits until the lid has been seen to, and doesn't make the longest step any longer.
-  claim before BowlCheck.step(_) {
-    not old @reader.is_first_round
+  claim before Lid.step(given, time, _, given_is_held) {
+    identical(given, old @lid) and time == now and given_is_held == is_held
+  }
+
+  // A bowl check never spoils a read, even an earlier driver's, and waits for the lid's turn.
+  claim before BowlCheck.step(given, time) {
+    identical(given, old @bowl_check)
+      and time == now
+      and not old @reader.is_first_round
       and Antenna.start_read never called
       and (not old @reader.is_reading or Antenna.finish_read called)
       and Lid.step returned _
   }
-
-  claim every BowlCheck.step(_, _, home) returned _ { home == @reader.setting }
-  claim Antenna.probe.calls.size <= 14
-
-  // The lid is always asked to move when the reads call for it. Nothing else asks it to open, which
-  // would stop it from being forced.
-  claim Antenna.finish_read never called
-    or ((not @has_two_due_reads(now) or Lid.step(demand: :open) called)
-      and (not @presence.has_lost_every_served_cat(now) or Lid.step(demand: :close) called))
-  claim Lid.step(demand: :open) never called
-    or (Antenna.finish_read called and @has_two_due_reads(now))
-
-  // A hold runs for two minutes from the step after it's asked for, and the lid is told just that.
-  claim (@hold != :off) == (old @hold).covers(now)
-  claim if old @hold == :asked { @hold == :since(now) }
-  claim before Lid.step(_, _, _, is_held) { is_held == (old @hold).covers(now) }
-
-  // So the lid doesn't start closing on the owner's hand, nor stay open once the hold is over.
-  claim not (old @hold).covers(now) or Motor.drive(:closing) never called
-  claim Lid.step(demand: :close) never called
-    or Motor.drive(:closing) called
-    or (old @hold).covers(now)
-    or old @lid.motion != :stopped
-    or @lid.position == :shut
-    or (old @lid.last_blocked is some(time) and now - time < 3s)
-
-  // Every round reads while the lid isn't shut or a served cat is detected, and only then is the
-  // reader made to.
-  claim before Reader.step(_, _, must_read) {
-    must_read == (old @lid.position != :shut or (old @presence).has_a_served_read())
-  }
-
-  // The clock runs, the owner's changes take effect, and then any sighting is counted and listed.
-  // Wherever these claims ask who is due, it's after all that.
-  claim if @sighting_since(old self) is some(sighting) {
-    @log.follows(old @log, sighting)
-      and @timer.follows(old @timer, sighting.cat, sighting.at, (old @lid).lets_cats_eat())
-      and @schedule.follows(old @schedule, now - old @last_step, sighting.cat, sighting.eating_time)
-  } else {
-    identical(@log, old @log)
-      and identical(@timer, old @timer)
-      and @schedule.follows(old @schedule, now - old @last_step, none, 0s)
-  }
-
-  // A jammed lid costs no cat any of her allowance, and no visit says that she ate at it.
-  claim if old @lid.is_jammed {
-    @schedule.follows(old @schedule, now - old @last_step, none, 0s)
-  }
-
-  claim if old @lid.is_jammed {
-    every visit in @visits() {
-      visit.eating_time == 0s or any earlier in (old self).visits() {
-        earlier.cat == visit.cat
-          and earlier.arrived == visit.arrived
-          and earlier.eating_time == visit.eating_time
-      }
-    }
-  }
-
-  // The owner can see each cat that the lid was asked to open for, and when it last met resistance.
-  claim Lid.step(demand: :open) never called
-    or any visit in @visits() { visit.is_allowed and now - visit.last_seen <= 3s }
-
-  claim if (old @lid).is_closing_on_something(now) or (old @lid).is_opening_on_something(now) {
-    @last_blocked() == now
-  } else {
-    @last_blocked() == (old self).last_blocked()
-  }
-
-  // The owner is only told of a dropped visit when the list is full, and of one at a time.
-  claim @dropped_visits() == (old self).dropped_visits()
-    or (@dropped_visits() == (old self).dropped_visits() + 1 and @visits().size == @log.capacity)
-
-  // The caller sleeps until something is due, and no longer.
-  claim result
-    == if @lid.motion == :stopped {
-      @reader.due_time()
-    } else {
-      min(@reader.due_time(), now + 10ms)
-    }
 
   @schedule.advance(now - @last_step)
 
@@ -294,6 +223,10 @@ pub fn Feeder.step(edit self, now: Duration) -> Duration uses hardware.Antenna, 
     if @presence.confirmed_cat(read, read.at) is some(cat) { @record_sighting(cat) }
     demand = @presence.record(read, now, standing_of(read, @schedule, @lid))
   }
+
+  // With this, the proofs about the motor needn't look back into the reads.
+  prove (demand == :open) == @calls_for_opening(now)
+    and (demand == :close) == @calls_for_closing(now)
 
   @hold = @hold.at(now)
   @lid.step(now, demand, is_held: @hold != :off)
@@ -308,6 +241,13 @@ pub fn Feeder.step(edit self, now: Duration) -> Duration uses hardware.Antenna, 
 
 // The last read has identified this cat. Her eating time is counted before asking if she's due.
 fn Feeder.record_sighting(edit self, cat: Identity) {
+  claim identical(self, Feeder { ..old self, timer: @timer, schedule: @schedule, log: @log })
+  claim @has_timed_and_listed(@sighting_of(cat, old self), old self)
+  claim @schedule.has_counted(old @schedule, cat, @sighting_of(cat, old self).eating_time)
+  claim if old @lid.is_jammed {
+    @sighting_of(cat, old self).eating_time == 0s and @lists_no_more_eating_than(old self)
+  }
+
   (at, is_lid_open) = (@reader.last_read, @lid.position != :shut)
   eating_time = @timer.record(cat, at, can_eat: is_lid_open and not @lid.is_jammed)
   @schedule.count(cat, eating_time)
@@ -394,30 +334,110 @@ pub fn Feeder.dropped_visits(self) -> Size { @log.dropped }
 // When the lid last met resistance, so that the owner can be told of one that keeps jamming.
 pub fn Feeder.last_blocked(self) -> Duration? { @lid.last_blocked }
 
-// The sighting that a step from `earlier` made, if it collected a read that identified a cat.
-spec fn Feeder.sighting_since(self, earlier: Feeder) -> Sighting? {
-  at = earlier.reader.last_read
-  if Antenna.finish_read called and @presence.identified_cat() is some(cat) {
-    Sighting {
-      cat,
-      at,
-      is_due: @schedule.may_feed(cat),
-      is_lid_open: earlier.lid.position != :shut,
-      eating_time: earlier.timer.time_eaten(cat, at, earlier.lid.lets_cats_eat()),
+// The claims of `step` are written in these terms. Each is about one step, which began with
+// `earlier`.
+
+// It collected a read of a cat who's due, and one from the last three seconds found her too,
+// whether or not she was due then.
+spec fn Feeder.calls_for_opening(self, now: Duration) -> Bool {
+  Antenna.finish_read called and @has_read_due_cat() and @presence.has_two_reads(now)
+}
+
+// It collected a read, and that's at least the twelfth in a row to find no served cat.
+spec fn Feeder.calls_for_closing(self, now: Duration) -> Bool {
+  Antenna.finish_read called and @presence.has_lost_every_served_cat(now)
+}
+
+// A served cat who's still detected is still served, and the lid didn't start closing on her.
+spec fn Feeder.goes_on_serving(self, earlier: Feeder) -> Bool {
+  every cat: Identity {
+    if earlier.presence.serves(cat) and @presence.detects(cat) {
+      @presence.serves(cat) and Motor.drive(:closing) never called
     }
+  }
+}
+
+// When the reader is next due, or in 10 ms if that's sooner and the lid is moving.
+spec fn Feeder.next_work_time(self, now: Duration) -> Duration {
+  if @lid.motion == :stopped { @reader.due_time() } else { min(@reader.due_time(), now + 10ms) }
+}
+
+spec fn Feeder.lists_no_more_eating_than(self, earlier: Feeder) -> Bool {
+  every visit in @visits() {
+    visit.eating_time == 0s or any before in earlier.visits() {
+      before.cat == visit.cat
+        and before.arrived == visit.arrived
+        and before.eating_time == visit.eating_time
+    }
+  }
+}
+
+// The recent reads changed only by taking in one new capture, as the decoder read it.
+spec fn Feeder.has_recorded_any_read(self, earlier: Feeder) -> Bool {
+  starts_serving =
+    @has_read_due_cat() or (not earlier.lid.has_been_shut and @has_read_cat_with_meals())
+  is_recorded = @presence.recent[0] is some(read)
+    and @presence.follows(earlier.presence, Read { at: read.at, cat: read.cat }, starts_serving)
+    and last decoder.decode returned cat
+    and cat == read.cat
+    and read.at == earlier.reader.last_read
+
+  (Antenna.finish_read never called or is_recorded)
+    and (Antenna.finish_read called or identical(@presence, earlier.presence))
+}
+
+// The schedule moved on by `span`, and any sighting was timed, counted and listed. Nothing else
+// changed those.
+spec fn Feeder.has_recorded_any_sighting(self, earlier: Feeder, span: Duration) -> Bool {
+  if Antenna.finish_read called and @presence.identified_cat() is some(cat) {
+    sighting = @sighting_of(cat, earlier)
+    @has_timed_and_listed(sighting, earlier)
+      and @schedule.follows(earlier.schedule, span, sighting.cat, sighting.eating_time)
   } else {
-    none
+    identical(@log, earlier.log)
+      and identical(@timer, earlier.timer)
+      and @schedule.follows(earlier.schedule, span, none, 0s)
+  }
+}
+
+// The reader and the lid each had one turn, and are as that left them. So did the bowl check, if
+// this step ended the work of a round other than the first, and it left the antenna in tune.
+spec fn Feeder.has_stepped_each_part(self, earlier: Feeder, now: Duration) -> Bool {
+  ends_round = not earlier.reader.is_first_round
+    and now >= earlier.reader.due_time()
+    and not @reader.is_reading
+  Reader.step.calls.size == 1
+    and (every Reader.step(stepped) returned _ { identical(stepped, @reader) })
+    and Lid.step.calls.size == 1
+    and (every Lid.step(stepped) returned _ { identical(stepped, @lid) })
+    and BowlCheck.step.calls.size <= 1
+    and BowlCheck.step called == ends_round
+    and (BowlCheck.step called or identical(@bowl_check, earlier.bowl_check))
+    and every BowlCheck.step(stepped, _, home) returned _ {
+      identical(stepped, @bowl_check) and home == @reader.setting
+    }
+}
+
+spec fn Feeder.has_timed_and_listed(self, sighting: Sighting, earlier: Feeder) -> Bool {
+  @log.follows(earlier.log, sighting)
+    and @timer.follows(earlier.timer, sighting.cat, sighting.at, earlier.lid.lets_cats_eat())
+}
+
+// The sighting that the step made, if its read identified this cat.
+spec fn Feeder.sighting_of(self, cat: Identity, earlier: Feeder) -> Sighting {
+  at = earlier.reader.last_read
+  Sighting {
+    cat,
+    at,
+    is_due: @schedule.may_feed(cat),
+    is_lid_open: earlier.lid.position != :shut,
+    eating_time: earlier.timer.time_eaten(cat, at, earlier.lid.lets_cats_eat()),
   }
 }
 
 // The newest read found a cat who's due.
 spec fn Feeder.has_read_due_cat(self) -> Bool {
   @presence.recent[0] is some(read) and read.cat is some(cat) and @schedule.may_feed(cat)
-}
-
-// And one from the last three seconds found her too, whether or not she was due then.
-spec fn Feeder.has_two_due_reads(self, now: Duration) -> Bool {
-  @has_read_due_cat() and @presence.has_two_reads(now)
 }
 
 spec fn Feeder.has_read_cat_with_meals(self) -> Bool {

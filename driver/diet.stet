@@ -97,6 +97,7 @@ spec fn Diet.count_at(self, time: Duration) -> Duration {
 
 // Whether the meal that's on, if there is one, is her last.
 pub spec fn Diet.knows_meal_on(self, time: Duration) -> Bool {
+  opaque
   not @plan.has_meal_on(time) or (@last_meal is some(last) and last.meal.covers(time))
 }
 

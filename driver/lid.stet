@@ -89,11 +89,17 @@ pub fn Lid.step(edit self, now: Duration, demand: Demand, is_held: Bool) {
     }
   }
 
+  // That follows, but `Feeder.step` is much quicker to prove from it in this form.
+  claim Motor.drive(:opening) never called
+    or demand == :open
+    or (old self).is_closing_on_something(now)
+  claim Motor.drive(:closing) never called or (demand == :close and not is_held)
+
   // What it remembers is what it sensed.
   claim Motor.sense.calls.size == 1
   claim last Motor.sense returned sensed and @position == sensed.position
   claim @has_been_shut == (old @has_been_shut or @position == :shut)
-  claim if (old self).is_closing_on_something(now) or (old self).is_opening_on_something(now) {
+  claim if (old self).has_met_resistance(now) {
     @last_blocked == now
   } else {
     @last_blocked == old @last_blocked
@@ -228,6 +234,15 @@ fn Lid.remember(
 
 // Whether it was last sensed open, even partly, and isn't jammed.
 pub spec fn Lid.lets_cats_eat(self) -> Bool { @position != :shut and not @is_jammed }
+
+// Whether it's at rest, and hasn't met resistance in the last three seconds.
+pub spec fn Lid.is_ready(self, now: Duration) -> Bool {
+  @motion == :stopped and not (@last_blocked is some(time) and now - time < 3s)
+}
+
+pub spec fn Lid.has_met_resistance(self, now: Duration) -> Bool {
+  @is_closing_on_something(now) or @is_opening_on_something(now)
+}
 
 // Whether a closing lid was just sensed to be short of shut, and either loaded or late.
 pub spec fn Lid.is_closing_on_something(self, now: Duration) -> Bool {

@@ -93,6 +93,7 @@ fn is_fresh(read_at: Duration, now: Duration) -> Bool { now - read_at <= read_li
 // Whether this is `earlier` with one more read. Its cat is served if she was already, or if this
 // read `starts_serving` her.
 pub spec fn Presence.follows(self, earlier: Presence, read: Read, starts_serving: Bool) -> Bool {
+  opaque
   is_served = read.cat is some(cat) and (starts_serving or earlier.serves(cat))
   @recent[0] == RecentRead { at: read.at, cat: read.cat, is_served }
     and every at in 1..12 { @recent[at] == earlier.recent[at - 1] }
@@ -117,6 +118,7 @@ pub spec fn Presence.has_a_served_read(self) -> Bool {
 
 // The cat in the newest read, due or not, if one up to three seconds before it found her too.
 pub spec fn Presence.identified_cat(self) -> Identity? {
+  opaque
   second = @recent[0] else return none
   was_read_before = any at in 1..12 {
     @recent[at] is some(first) and first.cat == second.cat and second.at - first.at <= 3s
@@ -127,6 +129,7 @@ pub spec fn Presence.identified_cat(self) -> Identity? {
 
 // The newest read and one from the last three seconds both found the same identity.
 pub spec fn Presence.has_two_reads(self, now: Duration) -> Bool {
+  opaque
   @recent[0] is some(second) and second.cat is some(cat) and any at in 1..12 {
     @recent[at] is some(first) and first.cat == cat and now - first.at <= 3s
   }
@@ -134,6 +137,7 @@ pub spec fn Presence.has_two_reads(self, now: Duration) -> Bool {
 
 // Twelve reads in a row, the last of them in the last three seconds, found no served cat.
 pub spec fn Presence.has_lost_every_served_cat(self, now: Duration) -> Bool {
+  opaque
   @recent[0] is some(newest)
     and now - newest.at <= 3s
     and every at in 0..12 { @recent[at] is some(read) and not read.is_served }

@@ -69,15 +69,7 @@ pub fn Schedule.advance(edit self, span: Duration) {
 
 pub fn Schedule.count(edit self, cat: Identity, eating_time: Duration) {
   proved require eating_time >= 0s
-
-  // After `advance`, this completes a step with a sighting. With no eating time, it's as if there
-  // had been none.
-  claim every earlier: Schedule, span: Duration {
-    if (old self).follows(earlier, span, none, 0s) {
-      @follows(earlier, span, cat, eating_time)
-        and (eating_time > 0s or @follows(earlier, span, none, 0s))
-    }
-  }
+  claim @has_counted(old self, cat, eating_time)
 
   if edit @diets.get(cat) is some(diet) { diet.count(@time, eating_time) }
 }
@@ -105,7 +97,10 @@ pub fn Schedule.has_meals(self, cat: Identity) -> Bool {
 pub spec fn Schedule.diet_of(self, cat: Identity) -> Diet { @diets.get(cat) else Diet.no_meals() }
 
 // Her plan is any time, or one of her meals is on and her count is under its allowance.
-pub spec fn Schedule.may_feed(self, cat: Identity) -> Bool { @diet_of(cat).is_due(@time) }
+pub spec fn Schedule.may_feed(self, cat: Identity) -> Bool {
+  opaque
+  @diet_of(cat).is_due(@time)
+}
 
 // It's midnight, the `allowed` cats have any time, all others have no meals, and nothing is
 // waiting.
@@ -150,5 +145,21 @@ pub spec fn Schedule.follows(
   @time == (earlier.next_time else reached) and @next_time is none and every cat: Identity {
     added = if sighted == cat { eating_time } else { 0s }
     @diet_of(cat).follows(earlier.diet_of(cat), running, setting, added)
+  }
+}
+
+// Whether this completes a step with a sighting, given that `advanced` had begun one. With no
+// eating time, it's as if there had been none.
+pub spec fn Schedule.has_counted(
+  self,
+  advanced: Schedule,
+  cat: Identity,
+  eating_time: Duration,
+) -> Bool {
+  every earlier: Schedule, span: Duration {
+    if advanced.follows(earlier, span, none, 0s) {
+      @follows(earlier, span, cat, eating_time)
+        and (eating_time > 0s or @follows(earlier, span, none, 0s))
+    }
   }
 }

@@ -101,6 +101,7 @@ fn first_to_go(visits: [Visit]) -> Size {
 // starts one at the end, and nothing else changes, except that a full list loses one visit and
 // counts it.
 pub spec fn VisitLog.follows(self, earlier: VisitLog, sighting: Sighting) -> Bool {
+  opaque
   (visits, started) = (earlier.visits, started_by(sighting))
   @capacity == earlier.capacity
     and if any at in 0..visits.size { is_current(visits, at, sighting) } {
