@@ -13,7 +13,7 @@ pub data BowlReport { levels: [Level; 64], best_setting: Setting, finished: Dura
 
 // How things stand since the check's last step. It's `finished` for just one round, even if the
 // next check is already waiting, and `busy` if one is waiting or under way otherwise.
-pub type CheckStatus = idle | busy | finished([Level; 64])
+pub type CheckStatus = idle | busy | finished(read BowlReport)
 
 pub type BowlCheck {
   // The first setting that's still to be measured, or none if no check is waiting or under way.
@@ -33,7 +33,7 @@ pub type BowlCheck {
       and every setting in 0..report.best_setting { report.levels[setting] < best }
   }
 
-  claim if @has_just_finished { @report is some(report) and report.levels == @levels }
+  claim if @has_just_finished { @report is not none }
 
 pub fn BowlCheck.new() -> BowlCheck {
   claim result.next is none and result.report is none and not result.has_just_finished
@@ -49,12 +49,12 @@ pub fn BowlCheck.ask(edit self) {
 
 pub fn BowlCheck.status(self) -> CheckStatus {
   claim match result {
-    :finished(levels) => @has_just_finished and @report is some(report) and levels == report.levels
+    :finished(report) => @has_just_finished and @report == report
     :busy => not @has_just_finished and @next is not none
     :idle => not @has_just_finished and @next is none
   }
 
-  if @has_just_finished { return :finished(@levels) }
+  if @has_just_finished and @report is some(report) { return :finished(report) }
   if @next is none { :idle } else { :busy }
 }
 

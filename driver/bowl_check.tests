@@ -65,10 +65,10 @@ test "while a check is under way, asking does nothing and the last report stays"
 test "a check's levels are offered for just one round, even if the next check is waiting" {
   var bench = Bench {}
   expect bench.check.status() == :idle
-  _ = bench.check_bowl([500; 64])
+  report = bench.check_bowl([500; 64])
   is_asked_again = each(false, true)
   if is_asked_again { bench.check.ask() }
-  expect bench.check.status() == :finished([500; 64])
+  expect bench.check.status() == :finished(report)
   bench.step(6s)
   expect bench.check.status() == if is_asked_again { :busy } else { :idle }
 }

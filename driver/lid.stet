@@ -197,7 +197,7 @@ fn Lid.has_let_go(self, now: Duration, demand: Demand) -> Bool {
   @is_letting_go and demand != :open and now - @since >= letting_go_time
 }
 
-// Every field is set at once, from the last step's, so their order doesn't matter.
+// Each field is set once, and the new flags are all worked out before any field changes.
 fn Lid.remember(
   edit self,
   now: Duration,
@@ -210,26 +210,25 @@ fn Lid.remember(
 
   Sensed { position, is_blocked } = sensed
 
-  // Whatever has moved a lid that rests during a hold may be the owner's hand.
-  is_left_to_owner = is_held and motion == :stopped
-  is_pried = position == :ajar and (@is_forced or @was_left_shut)
-  is_forced = is_pried and demand != :open and not is_left_to_owner
+  // Only a lid that's ajar can be jammed or forced. If it rests during a hold, whatever has moved
+  // it may be the owner's hand.
+  is_jammed = position == :ajar and (@is_jammed or (is_blocked and @motion == :opening))
+  is_forced = position == :ajar
+    and (@is_forced or @was_left_shut)
+    and demand != :open
+    and not (is_held and motion == :stopped)
 
   // Whether to let go is settled as the lid reverses, and only a due cat changes that afterward.
-  is_cut_short = if @motion == :closing { is_forced } else { @is_letting_go and demand != :open }
+  is_letting_go = motion == :opening
+    and if @motion == :closing { is_forced } else { @is_letting_go and demand != :open }
 
-  self = Lid {
-    motion,
-    position,
-    last_blocked: if is_blocked { now } else { @last_blocked },
-    since: if motion == @motion { @since } else { now },
-    is_first_step: false,
-    has_been_shut: @has_been_shut or position == :shut,
-    was_left_shut: position == :shut and motion == :stopped and not is_held,
-    is_forced,
-    is_letting_go: motion == :opening and is_cut_short,
-    is_jammed: position == :ajar and (@is_jammed or (is_blocked and @motion == :opening)),
-  }
+  (@position, @is_jammed, @is_forced, @is_letting_go) =
+    (position, is_jammed, is_forced, is_letting_go)
+  @was_left_shut = position == :shut and motion == :stopped and not is_held
+  @is_first_step = false
+  if position == :shut { @has_been_shut = true }
+  if is_blocked { @last_blocked = now }
+  if motion != @motion { (@motion, @since) = (motion, now) }
 }
 
 // Whether it was last sensed open, even partly, and isn't jammed.

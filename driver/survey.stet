@@ -38,8 +38,8 @@ pub fn Survey.step(edit self, now: Duration, check: CheckStatus, home: Setting) 
       and result == Measurement { setting: old @next, level: @levels[old @next] }
       and @next == (old @next + 1) % 64
       and @updated == now
-  } else if check is :finished(levels) {
-    @levels == levels and result == @best() and @next == old @next and @updated == now
+  } else if check is :finished(report) {
+    @levels == report.levels and result == @best() and @next == old @next and @updated == now
   } else {
     identical(self, old self) and result is none
   }
@@ -47,8 +47,8 @@ pub fn Survey.step(edit self, now: Duration, check: CheckStatus, home: Setting) 
   match check {
     :idle => if now - @updated < time_between_probes { none } else { @probe_next(now, home) }
     :busy => none
-    :finished(levels) => {
-      (@levels, @updated) = (levels, now)
+    :finished(report) => {
+      (@levels, @updated) = (report.levels, now)
       @best()
     }
   }
