@@ -34,7 +34,8 @@ README.md explains the terms, and has the rules that an owner needs.
   The same meals, in any order, are the same plan.
 - Only the rules here and in README.md reset a count. It goes on past her allowance.
 - A read is collected by a later step than the one that starts it, once it has had its time. That
-  step counts her eating time, even if her visit was dropped, and only then decides whether she's due.
+  step counts her eating time, even if her visit was dropped, and only then decides whether she's
+  due.
 - A lid that's held shut isn't jammed, and nor is one that a new driver finds ajar.
 
 ### The lid
@@ -42,8 +43,8 @@ README.md explains the terms, and has the rules that an owner needs.
   so long as both are among the last twelve.
 - One valid read of a due cat keeps an open lid from closing. It takes two to reopen a lid that has
   started closing, and being served isn't enough for that.
-- A read that's collected over three seconds late doesn't move the lid, but still counts for a visit.
-  To open the lid, the first of the two reads must be at most three seconds old as well.
+- A read that's collected over three seconds late doesn't move the lid, but still counts for a
+  visit. To open the lid, the first of the two reads must be at most three seconds old as well.
 - Reads from before the lid was pried, or during a hold, count toward the twelve that close it.
 - An opening lid that meets resistance stops, and doesn't reverse. In the first 100 ms of opening,
   load is ignored, so that it can pull free.
@@ -63,8 +64,9 @@ README.md explains the terms, and has the rules that an owner needs.
   round's own work and the lid's. A round has at most one read, and two probes if it doesn't read.
 - A new driver leaves the antenna alone in its first round, and then reads in the next eight.
 - Every round reads while the lid isn't shut, or a served cat is in the last twelve reads.
-- *Movement* is when a round's first probe is more than 5 away from the level that tuning last found.
-  That round and the next seven read, even if it would have read anyway. A bowl check isn't movement.
+- *Movement* is when a round's first probe is more than 5 away from the level that tuning last
+  found. That round and the next seven read, even if it would have read anyway. A bowl check isn't
+  movement.
 - Even if no probe notices anything, there's a *periodic read* every 30 seconds, or every 2 seconds
   if a tag was heard in the last 10. A cat who waits for her meal has the antenna on for under 3% of
   the time.

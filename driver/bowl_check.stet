@@ -11,8 +11,8 @@ import ./tuner
 // `levels` has the level at each setting, and `finished` is a time since start-up.
 pub data BowlReport { levels: [Level; 64], best_setting: Setting, finished: Duration }
 
-// How things stand since the check's last step. It's `finished` for just one round, even if the
-// next check is already waiting, and `busy` if one is waiting or under way otherwise.
+// A check is `busy` while it's waiting or under way. It's then `finished` for just one round, even
+// if the next one has already been asked for.
 pub type CheckStatus = idle | busy | finished(read BowlReport)
 
 pub type BowlCheck {

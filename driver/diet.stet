@@ -39,6 +39,8 @@ pub fn Diet.advance(edit self, running: Sweep, setting: Sweep) {
   claim @follows(old self, running, setting, 0s)
 
   if @plan.starts_meal_in(running) { @last_meal = none }
+
+  // A new plan or time may put her straight into another meal, which then takes over her count.
   carried = @current_meal(running.to)?.eaten else 0s
   @take_next_plan()
   if @plan.starts_meal_in(setting) {

@@ -16,6 +16,7 @@ pub type Schedule {
   pub readonly time: TimeOfDay = 0s,
   pub readonly next_time: TimeOfDay? = none,
 }
+  // The meal that's on for a cat is her last, so it holds her count.
   claim every _, diet in @diets { diet.knows_meal_on(@time) }
 
 pub fn Schedule.new(allowed: [Identity]) -> Schedule {
